@@ -1,0 +1,23 @@
+# Notes
+
+## Open questions about the spec
+- **Does carried-forward excess compound?** Here it doesn't. It's kept in percentage points, so 6%
+  against a 4% cap carries 2 points, and not 1.06 / 1.04.
+- **Which comes first, the floor or the carried excess?** Here the floor does. With a change of -1%,
+  a floor of 1%, a cap of 4% and 2 points carried, the rent rises by 3%. The other reading would
+  spend the 2 points on reaching the floor, which the landlord gets anyway.
+- **May rounding take a rent past its cap or floor?** Here it may, by less than one rounding step.
+  The cap and floor limit the percentage, and the rent is then rounded as the clause says.
+- **Which figure counts if an index is revised?** The program doesn't guess. It refuses a file with
+  two figures for the same index and month.
+
+## Rules that must always hold
+1. No rent depends on a figure published after its review date. Such a clause is rejected, with the
+   figure and both dates named.
+2. The change applied at a review is never above its cap or below its floor.
+3. Carried-forward excess is used only once, and only where a later review has room under its cap.
+   None of it is lost on the way.
+4. Money is exact. Nothing is rounded except where, and how, the lease says.
+5. Every day of the term is charged exactly once, at the rent in force on that day.
+6. The working shows the numbers that really produced each rent.
+7. A lease or a figures file with a mistake gives an error that says where, and no schedule.
