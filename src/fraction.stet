@@ -1,0 +1,143 @@
+// Exact numbers of any size. A ratio of two index figures seldom ends as a decimal, so every value
+// is kept as a fraction until the lease says to round it.
+import big { Integer }
+
+// Always in lowest terms, so `==` compares values.
+pub type Fraction { numerator: Integer, denominator: Integer }
+  claim @denominator.value() > 0
+
+pub spec fn Fraction.top(self) -> Int { @numerator.value() }
+
+pub spec fn Fraction.bottom(self) -> Int {
+  claim result > 0
+
+  @denominator.value()
+}
+
+// Whether this number is exactly `top / bottom`.
+pub spec fn Fraction.equals(self, top: Int, bottom: Int) -> Bool {
+  @top() * bottom == top * @bottom()
+}
+
+pub spec fn at_most(a: Fraction, b: Fraction) -> Bool {
+  a.top() * b.bottom() <= b.top() * a.bottom()
+}
+
+// Whether `total` is exactly `a + b`.
+pub spec fn is_sum(total: Fraction, a: Fraction, b: Fraction) -> Bool {
+  total.equals(a.top() * b.bottom() + b.top() * a.bottom(), a.bottom() * b.bottom())
+}
+
+pub fn whole(n: Int) -> Fraction {
+  claim result.top() == n and result.bottom() == 1
+
+  Fraction { numerator: Integer.from_int(n), denominator: Integer.from_int(1) }
+}
+
+pub fn ratio(top: Int, bottom: Int) -> Fraction {
+  require bottom > 0
+  claim result.equals(top, bottom)
+
+  reduced(Integer.from_int(top), Integer.from_int(bottom))
+}
+
+fn reduced(top: Integer, bottom: Integer) -> Fraction {
+  proved require bottom.value() != 0
+  claim result.equals(top.value(), bottom.value())
+
+  divisor = top.magnitude.gcd(bottom.magnitude)
+  common = Integer.from_sign_and_magnitude(bottom.negative, divisor)
+  Fraction { numerator: exact_quotient(top, common), denominator: exact_quotient(bottom, common) }
+}
+
+// The library's gcd is only tested, so this checks that it really divides.
+fn exact_quotient(n: Integer, divisor: Integer) -> Integer {
+  claim result.value() * divisor.value() == n.value() and divisor.value() != 0
+
+  division = n.div_rem_floor(divisor) else panic("a common divisor isn't zero")
+  if not division.remainder.is_zero() { panic("a common divisor leaves no remainder") }
+  division.quotient
+}
+
+pub fn Fraction.plus(self, other: Fraction) -> Fraction {
+  claim is_sum(result, self, other)
+
+  top = @numerator.mul(other.denominator).add(other.numerator.mul(@denominator))
+  reduced(top, @denominator.mul(other.denominator))
+}
+
+pub fn Fraction.minus(self, other: Fraction) -> Fraction {
+  claim is_sum(self, result, other)
+
+  top = @numerator.mul(other.denominator).sub(other.numerator.mul(@denominator))
+  reduced(top, @denominator.mul(other.denominator))
+}
+
+pub fn Fraction.times(self, other: Fraction) -> Fraction {
+  claim result.equals(@top() * other.top(), @bottom() * other.bottom())
+
+  reduced(@numerator.mul(other.numerator), @denominator.mul(other.denominator))
+}
+
+// Returns none for a division by zero.
+pub fn Fraction.over(self, other: Fraction) -> Fraction? {
+  claim (result is none) == (other.top() == 0)
+  claim if result is some(quotient) {
+    quotient.equals(@top() * other.bottom(), @bottom() * other.top())
+  }
+
+  if other.numerator.is_zero() { return none }
+  reduced(@numerator.mul(other.denominator), @denominator.mul(other.numerator))
+}
+
+pub fn Fraction.is_above(self, other: Fraction) -> Bool {
+  claim result == not at_most(self, other)
+
+  @numerator.mul(other.denominator).compare(other.numerator.mul(@denominator)) > 0
+}
+
+pub fn Fraction.is_positive(self) -> Bool {
+  claim result == (@top() > 0)
+
+  @numerator.compare(Integer.from_int(0)) > 0
+}
+
+// Reads plain digits with an optional decimal point between them, such as 290.6.
+pub fn read(text: Str) -> Fraction? {
+  (units, after_point) = text.cut('.')
+  if units.is_empty() or after_point == "" { return none }
+  decimals = after_point else ""
+  digits = try big.Nat.parse_decimal("{units}{decimals}")
+  reduced(digits.to_integer(), Integer.from_int(10).pow(decimals.size))
+}
+
+// How many places are shown of a number whose decimals never end.
+const places_shown = 6
+
+// Writes every digit, with at least `min_places` decimals. If the digits never end, it writes the
+// first few and "…", so that a number which looks exact always is.
+pub fn Fraction.text(self, min_places: Size = 0) -> Text {
+  sign = if @numerator.negative { "-" } else { "" }
+
+  // A denominator of 2^a * 5^b needs max(a, b) places, which is less than its length in bits.
+  (digits, is_exact) = @digits_to(@denominator.magnitude.bit_length())
+  if not is_exact { return "{sign}{@digits_to(places_shown).0}…" }
+
+  (units, after_point) = digits.without_trailing_zeros().cut('.')
+  decimals = (after_point else "").pad_end(min_places, '0')
+  if decimals.is_empty() { "{sign}{units}" } else { "{sign}{units}.{decimals}" }
+}
+
+// Returns the digits up to this many places with no sign, and whether that's all of them.
+fn Fraction.digits_to(self, places: Size) -> (Text, Bool) {
+  scaled = @numerator.abs().mul(Integer.from_int(10).pow(places))
+  division = scaled.div_rem_floor(@denominator) else panic("a denominator isn't zero")
+  digits = division.quotient.decimal().pad_start(places + 1, '0')
+  point = digits.size - places
+  ("{digits[..point]}.{digits[point..]}", division.remainder.is_zero())
+}
+
+pub fn Fraction.percent_text(self) -> Text { "{@times(whole(100)).text()}%" }
+
+// Has thousands separators, and two decimals or more.
+pub fn Fraction.money_text(self) -> Text { @text(2).with_commas() }

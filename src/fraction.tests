@@ -1,0 +1,35 @@
+type Divisor = Int where 1 <= it <= 1_000_000
+
+test "decimals add exactly" {
+  expect read("0.1")?.plus(ratio(2, 10)) == read("0.3")
+  expect ratio(1, 3).times(whole(3)) == whole(1)
+  expect whole(1).over(whole(-4)) == ratio(-1, 4)
+  expect whole(1).over(whole(0)) is none
+}
+
+test "equal values are ==, however they were reached" (a: i32, b: Divisor, c: i32, d: Divisor) {
+  x = ratio(a, b)
+  y = ratio(c, d)
+  expect x.plus(y).minus(y) == x
+  if c != 0 { expect x.times(y).over(y) == x }
+}
+
+test "only plain decimals are read" {
+  expect read("290.60") == ratio(2906, 10)
+  expect read(each("", ".", "1.", ".5", "1.2.3", "-1", "+1", "1e3", "1,000", " 1")) is none
+}
+
+test "a decimal is written as it was read" (units: u64, decimals: u64) {
+  written = "{units}.{decimals}1"
+  expect read(written)?.text() == written
+}
+
+test "a number that's cut short says so" {
+  expect whole(0).text() == "0"
+  expect whole(1200).text() == "1200"
+  expect ratio(1, 1024).text() == "0.0009765625"
+  expect ratio(-2, 3).text() == "-0.666666…"
+  expect ratio(-1, 40).percent_text() == "-2.5%"
+  expect ratio(2_469_135, 2).money_text() == "1,234,567.50"
+  expect ratio(10_000, 3).money_text() == "3,333.333333…"
+}
