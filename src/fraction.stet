@@ -102,6 +102,17 @@ pub fn Fraction.is_positive(self) -> Bool {
   @numerator.compare(Integer.from_int(0)) > 0
 }
 
+// Returns how many whole times `step` goes into this number, rounded as `mode` says.
+pub fn Fraction.in_steps(self, step: Fraction, mode: Round) -> Fraction {
+  require step.is_positive()
+
+  claim result.bottom() == 1
+  claim big.is_rounded_quotient(result.top(), @top() * step.bottom(), @bottom() * step.top(), mode)
+
+  count = @numerator.mul(step.denominator).div_rounded(@denominator.mul(step.numerator), mode)
+  Fraction { numerator: count else panic("a step isn't zero"), denominator: Integer.from_int(1) }
+}
+
 // Reads plain digits with an optional decimal point between them, such as 290.6.
 pub fn read(text: Str) -> Fraction? {
   (units, after_point) = text.cut('.')

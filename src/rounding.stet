@@ -1,0 +1,33 @@
+// The ways that a lease can say to round, such as "to 0.01 half up".
+import big
+import ./fraction { Fraction }
+
+// Up is away from zero, and down is toward it.
+pub table Mode | words: Str  | round: Round {
+  up           | "up"        | :up
+  down         | "down"      | :down
+  half_up      | "half up"   | :half_up
+  half_down    | "half down" | :half_down
+  half_even    | "half even" | :half_even
+}
+
+pub data Rounding { step: Fraction, mode: Mode } where step.is_positive()
+
+// Whether `rounded` is this many steps, and that's the count which the mode picks for `exact`.
+pub spec fn Rounding.gives(self, exact: Fraction, steps: Int, rounded: Fraction) -> Bool {
+  rounded.equals(steps * @step.top(), @step.bottom())
+    and big.is_rounded_quotient(
+      steps,
+      exact.top() * @step.bottom(),
+      exact.bottom() * @step.top(),
+      @mode.round,
+    )
+}
+
+pub fn Rounding.apply(self, exact: Fraction) -> Fraction {
+  claim @gives(exact, exact.in_steps(@step, @mode.round).top(), result)
+
+  exact.in_steps(@step, @mode.round).times(@step)
+}
+
+pub fn Rounding.text(self) -> Text { "to {@step.text()} {@mode.words}" }
