@@ -28,6 +28,43 @@ pub spec fn is_sum(total: Fraction, a: Fraction, b: Fraction) -> Bool {
   total.equals(a.top() * b.bottom() + b.top() * a.bottom(), a.bottom() * b.bottom())
 }
 
+pub proof fn at_most_is_transitive(a: Fraction, b: Fraction, c: Fraction) {
+  require at_most(a, b), at_most(b, c)
+  claim at_most(a, c)
+}
+
+// `total` is `start + part`, and `limit` is `start + room`.
+pub proof fn sums_keep_order(
+  start: Fraction,
+  part: Fraction,
+  total: Fraction,
+  room: Fraction,
+  limit: Fraction,
+) {
+  require is_sum(total, start, part), is_sum(limit, room, start), at_most(part, room)
+  claim at_most(total, limit)
+
+  // Both sums are put over one denominator, where only their numerators need comparing.
+  spec common = start.bottom() * part.bottom() * room.bottom()
+  spec low = (start.top() * part.bottom() + part.top() * start.bottom()) * room.bottom()
+  spec high = (room.top() * start.bottom() + start.top() * room.bottom()) * part.bottom()
+  prove total.equals(low, common)
+  prove limit.equals(high, common)
+  prove low <= high
+  numerators_keep_order(total, low, limit, high, common)
+}
+
+proof fn numerators_keep_order(a: Fraction, low: Int, b: Fraction, high: Int, common: Int) {
+  require common > 0, a.equals(low, common), b.equals(high, common), low <= high
+  claim at_most(a, b)
+}
+
+pub proof fn sum_is_larger(total: Fraction, start: Fraction, part: Fraction) {
+  require is_sum(total, start, part), part.top() >= 0
+  claim at_most(start, total)
+  claim if part.top() > 0 { not at_most(total, start) }
+}
+
 pub fn whole(n: Int) -> Fraction {
   claim result.top() == n and result.bottom() == 1
 

@@ -1,0 +1,76 @@
+// Holds a review's percentage change between its floor and its cap, and carries forward the excess.
+// All of the amounts here are fractions of the rent, so 4% is 0.04.
+import ./fraction { Fraction, at_most, is_sum, whole }
+
+pub data Collar { floor: Fraction?, cap: Fraction?, carries_excess: Bool }
+
+// What a review did to the change that its clause asked for.
+pub data Outcome {
+  floored: Fraction,  // The change once the floor, if any, has raised it.
+  applied: Fraction,  // The change that the rent gets.
+  banked: Fraction,   // Excess above the cap that this review carries forward.
+  used: Fraction,     // Excess from earlier reviews that's part of `applied`.
+  carried: Fraction,  // All the excess that's left for later reviews.
+}
+
+pub fn Collar.is_crossed(self) -> Bool {
+  @floor is some(floor) and @cap is some(cap) and floor.is_above(cap)
+}
+
+// `brought` is the excess that earlier reviews have left.
+pub fn Collar.apply(self, change: Fraction, brought: Fraction) -> Outcome {
+  require not @is_crossed(), not whole(0).is_above(brought)
+
+  // The rule.
+  claim result.floored
+    == if @floor is some(floor) and not at_most(floor, change) { floor } else { change }
+  claim if @cap is some(cap) and not at_most(result.floored, cap) {
+    result.applied == cap
+      and if @carries_excess { is_sum(result.floored, result.banked, cap) } else { true }
+  } else {
+    is_sum(result.applied, result.floored, result.used) and result.banked.top() == 0
+  }
+
+  // The tenant never pays above the cap, and the landlord never gets less than the floor.
+  claim if @cap is some(cap) { at_most(result.applied, cap) }
+  claim if @floor is some(floor) { at_most(floor, result.applied) }
+
+  // Excess is used only if it's there, and only where there's room under a cap.
+  claim result.used.top() >= 0 and at_most(result.used, brought) and result.carried.top() >= 0
+  claim if result.used.top() > 0 { @cap is some(cap) and not at_most(cap, result.floored) }
+  claim if not @carries_excess { result.used.top() == 0 and result.banked.top() == 0 }
+
+  // What's used leaves the balance, what's banked joins it, and nothing else changes it.
+  claim (result.banked.top() == 0 and is_sum(brought, result.carried, result.used))
+    or (result.used.top() == 0 and is_sum(result.carried, brought, result.banked))
+
+  // Excess is never held back while there's room for it.
+  claim if @carries_excess and @cap is some(cap) {
+    result.carried.top() == 0 or at_most(cap, result.applied)
+  }
+
+  floored = if @floor is some(floor) and floor.is_above(change) { floor } else { change }
+  plain = Outcome { floored, applied: floored, banked: whole(0), used: whole(0), carried: brought }
+  cap = @cap else return plain
+  if floored.is_above(cap) {
+    if not @carries_excess { return Outcome { ..plain, applied: cap } }
+    banked = floored.minus(cap)
+    return Outcome { ..plain, applied: cap, banked, carried: brought.plus(banked) }
+  }
+
+  if not @carries_excess { return plain }
+  room = cap.minus(floored)
+  proof fraction.sum_is_larger(cap, floored, room)
+  if brought.is_above(room) {
+    return Outcome { ..plain, applied: cap, used: room, carried: brought.minus(room) }
+  }
+
+  applied = floored.plus(brought)
+  proof fraction.sums_keep_order(floored, brought, applied, room, cap)
+  proof fraction.sum_is_larger(applied, floored, brought)
+  prove if @floor is some(floor) { at_most(floor, applied) } by {
+    if @floor is some(floor) { fraction.at_most_is_transitive(floor, floored, applied) }
+  }
+
+  Outcome { ..plain, applied, used: brought, carried: whole(0) }
+}
