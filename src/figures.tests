@@ -1,0 +1,40 @@
+import ./helpers { date, month }
+
+const header = "index,month,value,published\n"
+
+fn refusal(text: Str) -> Text {
+  _ = read(text) catch e { return "{e.line}: {e.message}" }
+  "accepted"
+}
+
+test "a figure can be used from the day that it's published" {
+  figures = read("{header}RPI,2024-01,378.0,2024-02-14\nCPI,2024-01,131.5,2024-02-15\n")
+  january = month("2024-01")
+  expect figures.for_review("RPI", january, date("2024-02-14")).value == fraction.whole(378)
+  expect figures.for_review("CPI", january, date("2024-02-14")) fails :too_late(_)
+  expect figures.for_review("RPI", january, date("2023-12-31")) fails :too_late(_)
+  expect figures.for_review("RPI", month("2024-02"), date("2030-01-01")) fails :missing
+}
+
+test "a spreadsheet's export is read" {
+  figures = read(
+    "\u{feff}Published, Index ,Note,Month,Value\r\n2024-02-14, RPI,\"a, b\",2024-01, 378\r\n,,,,\r\n"
+  )
+  expect figures.for_review("RPI", month("2024-01"), date("2024-03-01")).value.text() == "378"
+}
+
+test "a bad row is refused with its line" {
+  expect refusal(each("", "index,month,value\n"))
+    == "1: the first line must be index,month,value,published"
+  expect refusal("{header},2024-01,1,2024-02-14") == "2: the index has no name"
+  expect refusal("{header}\nRPI,2024-13,1,2024-02-14")
+    == "3: in the month column, expected a month such as 2024-01, but found '2024-13'"
+  expect refusal("{header}RPI,2024-01,1,2024-02-30").starts_with("2: in the published column")
+  expect refusal("{header}RPI,2024-01,{each("0", "-1", "", "n/a")},2024-02-14")
+    .starts_with("2: in the value column")
+  expect refusal("{header}RPI,2024-01,1,2023-02-14")
+    == "2: RPI for 2024-01 can't have been published on 2023-02-14, before that month"
+  expect refusal("{header}RPI,2024-01,1,2024-02-14\nRPI,2024-01,2,2024-03-14")
+    == "3: RPI for 2024-01 is given twice; keep the one that the lease calls for"
+  expect refusal("{header}RPI,2024-01,1").starts_with("2: ")
+}
