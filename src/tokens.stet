@@ -1,0 +1,107 @@
+// A position in a lease's tokens, and the small phrases that statements and formulas share.
+import time { Date }
+import ./fraction { Fraction }
+import ./lexer { Token }
+import ./problem { Problem }
+import ./rounding { Mode, Rounding }
+
+pub type Tokens { items: List<Token>, pub readonly position: Size = 0 }
+
+pub type MonthCount = Size
+
+pub fn Tokens.new(source: Str) -> Tokens { Tokens { items: lexer.split(source) } }
+
+// Past the end, this is the token for the end of the file.
+pub fn Tokens.peek(self, ahead: Size = 0) -> read Token {
+  @items[min(@position + ahead, @items.size - 1)]
+}
+
+pub fn Tokens.advance(edit self) { @position += 1 }
+
+pub fn Tokens.is_at_end(self) -> Bool { @peek().meaning is :end_of_file }
+
+// Consumes a symbol, a word or several words if they come next.
+pub fn Tokens.eat(edit self, phrase: Str) -> Bool {
+  words = phrase.words().list()
+  for ahead, word in words {
+    if @peek(ahead).text != word { return false }
+  }
+
+  @position += words.size
+  true
+}
+
+pub fn Tokens.need(edit self, phrase: Str) {
+  if not @eat(phrase) { fail @expected("'{phrase}'") }
+}
+
+pub fn Tokens.expected(self, what: Str) -> Problem {
+  found = if @is_at_end() { "the end of the file" } else { "'{@peek().text}'" }
+  Problem(@peek().at, "expected {what}, but found {found}")
+}
+
+// Returns what's been consumed since that position, on one line and without its comments.
+pub fn Tokens.text_since(self, start: Size) -> Text {
+  var text = "", previous_end = @items[start].at
+  for token in @items[start..@position] {
+    if token.at > previous_end { text.push(' ') }
+    text.add(token.text)
+    previous_end = token.at + token.text.size
+  }
+
+  text
+}
+
+pub fn Tokens.eat_quoted(edit self) -> Text? {
+  :quoted(text) = copy @peek().meaning else return none
+  @advance()
+  text
+}
+
+pub fn Tokens.date(edit self) -> Date {
+  :date(date) = @peek().meaning else fail @expected("a date such as 2025-03-25")
+  @advance()
+  date
+}
+
+pub fn Tokens.positive_number(edit self, example: Str) -> Fraction {
+  meaning = copy @peek().meaning
+  if meaning is not :number(number) or not number.is_positive() {
+    fail @expected("a number above zero such as {example}")
+  }
+
+  @advance()
+  number
+}
+
+// Reads a length of time, such as "2 months" or "1 year", if one comes next.
+pub fn Tokens.eat_months(edit self) -> MonthCount? {
+  if @peek().meaning is not :number(_) { return none }
+  months_each = match @peek(1).text {
+    "month" | "months" => 1
+    "year" | "years" => 12
+    else => return none
+  }
+
+  count =
+    @peek().text.replace(",", "").to_int() else fail @expected("a whole number of months or years")
+  months = MonthCount.of(i128(count) * months_each)
+    else fail Problem(@peek().at, "that's longer than the calendar")
+  @position += 2
+  months
+}
+
+// Reads a phrase such as "to 0.01 half up".
+pub fn Tokens.money_rounding(edit self) -> Rounding {
+  @need("to")
+  step = @positive_number("0.01")
+  Rounding { step, mode: @rounding_mode() }
+}
+
+pub fn Tokens.rounding_mode(edit self) -> Mode {
+  for mode in Mode.all {
+    if @eat(mode.words) { return mode }
+  }
+
+  fail @expected("'up', 'down', 'half up', 'half down' or 'half even'")
+}
