@@ -1,0 +1,49 @@
+// A formula as the parser leaves it, with its names resolved and its kinds checked.
+import time { Date, YearMonth }
+import ./fraction { Fraction }
+import ./kinds { Kind, Operator }
+
+pub type Value = number(Fraction) | truth(Bool) | date(Date) | month(YearMonth) | months(Size)
+
+// The names that every review provides.
+pub table Fact   | kind: Kind {
+  rent           | :money
+  start_rent     | :money
+  review_number  | :number
+  review_date    | :date
+  review_month   | :month
+  previous_date  | :date
+  previous_month | :month
+  start_date     | :date
+  start_month    | :month
+}
+
+pub type Form =
+  | literal(Value)
+  | fact(Fact)
+  | named(Size)  // A position in the lease's definitions.
+  | figure(index: Text, month: Expr)
+  | negated(Expr)
+  | inverted(Expr)
+  | binary(Operator, Expr, Expr)
+  | choice(condition: Formula, if_true: Expr, if_false: Expr)
+
+// `depth` is how far evaluation may have to recurse, counting through named values.
+pub data Expr { at: Size, kind: Kind, depth: Size, form: Form }
+
+// An expression that the working quotes.
+pub data Formula { text: Text, expr: Expr }
+
+pub data Definition { name: Text, formula: Formula }
+
+// Returns the greatest depth among the expressions that this one is made of.
+pub fn Form.deepest_part(self, definitions: [Definition]) -> Size {
+  match self {
+    :literal(_) | :fact(_) => 0
+    :named(position) => definitions[position].formula.expr.depth
+    :figure(_, inner) | :negated(inner) | :inverted(inner) => inner.depth
+    :binary(_, left, right) => max(left.depth, right.depth)
+    :choice(condition, if_true, if_false) =>
+      max(condition.expr.depth, max(if_true.depth, if_false.depth))
+  }
+}
