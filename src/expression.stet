@@ -5,6 +5,18 @@ import ./kinds { Kind, Operator }
 
 pub type Value = number(Fraction) | truth(Bool) | date(Date) | month(YearMonth) | months(Size)
 
+pub fn Value.text(self, kind: Kind) -> Text {
+  match self {
+    :number(number) if kind == :percentage => number.percent_text()
+    :number(number) if kind == :money => number.money_text()
+    :number(number) => number.text()
+    :truth(holds) => if holds { "yes" } else { "no" }
+    :date(date) => "{date}"
+    :month(month) => "{month}"
+    :months(count) => count.with_noun("month", "months")
+  }
+}
+
 // The names that every review provides.
 pub table Fact   | kind: Kind {
   rent           | :money

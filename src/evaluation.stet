@@ -1,0 +1,184 @@
+// Works out formulas for one review, and keeps a note of each step for the working.
+import time { Date, YearMonth }
+import ./expression { Definition, Expr, Fact, Value }
+import ./figures { Figure, Figures }
+import ./fraction { Fraction, whole }
+import ./kinds { Kind, Operator }
+import ./problem { Problem }
+
+// Where the lease stands as a review begins. Before the first, `previous_date` is the start date.
+pub data Occasion {
+  number: Int,
+  date: Date,
+  rent: Fraction,
+  previous_date: Date,
+  start_date: Date,
+  start_rent: Fraction,
+}
+
+pub type Note =
+  | figure(Figure)
+  | named(name: Text, formula: Text, kind: Kind, value: Value)
+  | condition(formula: Text, holds: Bool)
+
+pub spec fn has_no_late_figure(notes: [Note], review_date: Date) -> Bool {
+  every note in notes {
+    if note is :figure(figure) { figure.published <= review_date }
+  }
+}
+
+pub type Evaluation {
+  pub readonly occasion: Occasion,
+  pub readonly notes: List<Note> = [],
+  figures: read Figures,
+  definitions: [Definition],
+  known: Map<Size, Value> = Map(),
+}
+  claim has_no_late_figure(@notes, @occasion.date)
+
+pub fn Evaluation.new(
+  take occasion: Occasion,
+  figures: Figures,
+  definitions: [Definition],
+) -> Evaluation {
+  Evaluation { occasion, figures, definitions }
+}
+
+pub fn Evaluation.number(edit self, expr: Expr) -> Fraction {
+  claim @occasion == old @occasion
+
+  as_number(@value(expr))
+}
+
+// Only what the result depends on is worked out, so a figure in a branch that isn't taken, or in a
+// named value that isn't used, is never asked for.
+fn Evaluation.value(edit self, expr: Expr) -> Value {
+  claim @occasion == old @occasion
+
+  match expr.form {
+    :literal(value) => value
+    :fact(fact) => @occasion.value_of(fact)
+    :named(position) => @named(position)
+    :figure(index, month) => {
+      :month(measured) = @value(month) else panic("the parser checked that it's a month")
+      :number(@figure(expr.at, index, measured))
+    }
+    :negated(inner) => :number(whole(0).minus(@number(inner)))
+    :inverted(inner) => :truth(not as_truth(@value(inner)))
+    :binary(:both, left, right) => :truth(as_truth(@value(left)) and as_truth(@value(right)))
+    :binary(:either, left, right) => :truth(as_truth(@value(left)) or as_truth(@value(right)))
+    :binary(operator, left, right) => {
+      first = @value(left)
+      second = @value(right)
+      combine(operator, first, second) catch e { fail @rejection(right.at, e.message) }
+    }
+    :choice(condition, if_true, if_false) => {
+      holds = as_truth(@value(condition.expr))
+      @notes.push(:condition(condition.text, holds))
+      if holds { @value(if_true) } else { @value(if_false) }
+    }
+  }
+}
+
+fn Evaluation.named(edit self, position: Size) -> Value {
+  claim @occasion == old @occasion
+
+  if @known.get(position) is some(value) { return value }
+  definition = @definitions[position]
+  value = @value(definition.formula.expr)
+  @known[position] = value
+  @notes.push(:named(definition.name, definition.formula.text, definition.formula.expr.kind, value))
+  value
+}
+
+fn Evaluation.figure(edit self, at: Size, index: Text, month: YearMonth) -> Fraction {
+  // A formula gets a figure's value exactly when the figure was published in time.
+  claim match (old self).figures.listed(index, month) {
+    some(listed) if listed.published <= (old @occasion).date => succeeds and result == listed.value
+    else => fails
+  }
+
+  figure = @figures.for_review(index, month, @occasion.date) catch e {
+    reason = match e {
+      :too_late(late) => "which wasn't published until {late.published}"
+      :missing if @figures.has_index(index) => "which isn't among the figures"
+      :missing => "but there are no figures for {index}"
+    }
+
+    fail @rejection(at, "needs {index} for {month}, {reason}")
+  }
+
+  @notes.push_unique(:figure(figure))
+  figure.value
+}
+
+// `reason` finishes a sentence about the review, as "divides by zero" does.
+pub fn Evaluation.rejection(self, at: Size, reason: Str) -> Problem {
+  Problem(at, "the review on {@occasion.date} {reason}")
+}
+
+fn Occasion.value_of(self, fact: Fact) -> Value {
+  match fact {
+    :rent => :number(@rent)
+    :start_rent => :number(@start_rent)
+    :review_number => :number(whole(@number))
+    :review_date => :date(@date)
+    :review_month => :month(@date.year_month())
+    :previous_date => :date(@previous_date)
+    :previous_month => :month(@previous_date.year_month())
+    :start_date => :date(@start_date)
+    :start_month => :month(@start_date.year_month())
+  }
+}
+
+table Undefined   | message: Str {
+  zero_divisor    | "divides by zero"
+  beyond_calendar | "needs a date outside the years 0 to 9999"
+}
+
+fn combine(operator: Operator, left: Value, right: Value) -> Value {
+  if right is :months(count) {
+    return shifted(left, if operator == :plus { count } else { -count })
+  }
+
+  match operator {
+    :plus => :number(as_number(left).plus(as_number(right)))
+    :minus => :number(as_number(left).minus(as_number(right)))
+    :times => :number(as_number(left).times(as_number(right)))
+    :over => :number(as_number(left).over(as_number(right)) else fail Undefined.zero_divisor)
+    :equal => :truth(left == right)
+    :unequal => :truth(left != right)
+    :below => :truth(is_above(right, left))
+    :at_most => :truth(not is_above(left, right))
+    :above => :truth(is_above(left, right))
+    :at_least => :truth(not is_above(right, left))
+    :both | :either => panic("'and' and 'or' are worked out one side at a time")
+  }
+}
+
+fn shifted(start: Value, months: Int) -> Value {
+  match start {
+    :date(date) => :date(date.plus_months(months) else fail Undefined.beyond_calendar)
+    :month(month) => :month(month.plus_months(months) else fail Undefined.beyond_calendar)
+    else => panic("the parser checked that it's a date or a month")
+  }
+}
+
+fn is_above(left: Value, right: Value) -> Bool {
+  match (left, right) {
+    (:number(a), :number(b)) => a.is_above(b)
+    (:date(a), :date(b)) => a > b
+    (:month(a), :month(b)) => a > b
+    else => panic("the parser checked that they can be compared")
+  }
+}
+
+fn as_number(value: Value) -> Fraction {
+  :number(number) = value else panic("the parser checked that it's numeric")
+  number
+}
+
+fn as_truth(value: Value) -> Bool {
+  :truth(holds) = value else panic("the parser checked that it's a condition")
+  holds
+}

@@ -1,0 +1,98 @@
+import ./formula_parser { parse_definition, parse_formula }
+import ./helpers { date }
+import ./scope { Scope }
+import ./tokens { Tokens }
+
+const rpi = """
+  index,month,value,published
+  RPI,2023-01,300,2023-02-15
+  RPI,2024-01,310,2024-02-14
+  RPI,2024-03,320,2024-04-17
+  """
+
+// Works out a formula, after any definitions, for a review on 2024-03-31.
+fn evaluated(source: Str) -> (Text, List<Note>) {
+  var tokens = Tokens(source), scope = Scope()
+  while tokens.eat("let") { parse_definition(edit tokens, edit scope) }
+  formula = parse_formula(edit tokens, scope)
+  occasion = Occasion {
+    number: 2,
+    date: date("2024-03-31"),
+    rent: whole(1200),
+    previous_date: date("2023-03-25"),
+    start_date: date("2022-06-24"),
+    start_rent: whole(1000),
+  }
+
+  supplied = figures.read(rpi)
+  var evaluation = Evaluation(occasion, supplied, scope.definitions)
+  value = evaluation.value(formula.expr)
+  (value.text(formula.expr.kind), evaluation.notes)
+}
+
+fn answer(source: Str) -> Text {
+  evaluated(source).0 catch Problem(e) { e.message }
+}
+
+test "arithmetic is exact, and has the usual precedence" {
+  expect answer("1 + 2 * 3 - 4 / 8 - -1") == "7.5"
+  expect answer("12 / 3 / 2") == "2"
+  expect answer("0.1 + 0.2 = 0.3 and 1 / 3 * 3 = 1") == "yes"
+  expect answer("rent * 102.5%") == "1,230.00"
+  expect answer("1 = 1 or 1 = 2 and 1 = 2") == "yes"
+  expect answer("not 1 = 1 and 1 = 2") == "no"
+}
+
+test "each comparison, on each ordered kind" {
+  (low, high) = each(("1%", "2%"), ("2023-12", "2024-01"), ("2024-01-31", "2024-02-01"))
+  operators = ["<", "<=", "=", "<>", ">=", ">"]
+  expect operators.map(op => answer("{low} {op} {high}")).join(" ") == "yes yes no yes no no"
+  expect operators.map(op => answer("{low} {op} {low}")).join(" ") == "no yes yes no yes no"
+  expect operators.map(op => answer("{high} {op} {low}")).join(" ") == "no no no yes yes yes"
+}
+
+test "the names that a review provides" {
+  expect Fact.all.map(fact => answer(fact.name)).join(" ")
+    == "1,200.00 1,000.00 2 2024-03-31 2024-03 2023-03-25 2023-03 2022-06-24 2022-06"
+}
+
+test "dates and months move by whole months" {
+  expect answer("review_month - 3 months") == "2023-12"
+  expect answer("start_month + 2 years") == "2024-06"
+  expect answer("review_date - 1 month") == "2024-02-29"
+}
+
+test "a figure published after the review is rejected, though it's in the file" {
+  expect answer("RPI[review_month - 2 months] / RPI[2023-01]") == "1.033333…"
+  expect answer("RPI[review_month]")
+    == "the review on 2024-03-31 needs RPI for 2024-03, which wasn't published until 2024-04-17"
+  expect answer("if RPI[review_month] > 0 then 1 else 1").contains("wasn't published")
+}
+
+test "a figure that the result doesn't depend on isn't needed" {
+  expect answer("let late = RPI[review_month] if 1 = 1 then 5 else late") == "5"
+  expect answer("1 = 1 or RPI[review_month] > 0") == "yes"
+  expect answer("1 = 2 and RPI[review_month] > 0") == "no"
+}
+
+test "what can't be worked out is rejected" {
+  expect answer("RPI[2024-02]")
+    == "the review on 2024-03-31 needs RPI for 2024-02, which isn't among the figures"
+  expect answer("CPI[2024-01]")
+    == "the review on 2024-03-31 needs CPI for 2024-01, but there are no figures for CPI"
+  expect answer("1 / (rent - 1,200)") == "the review on 2024-03-31 divides by zero"
+  expect answer(
+    "{each("review_date", "review_month")} {each("+", "-")} {each(9000, 1 << 50)} years"
+  ).ends_with("0 to 9999")
+}
+
+test "each figure and named value is noted once, before what uses it" {
+  (_, notes) = evaluated("let a = RPI[2024-01] + RPI[2024-01] if a > 1 then a else 0")
+  expect notes is [:figure(_), :named("a", _, _, _), :condition("a > 1", true)]
+}
+
+test "the deepest formula that the parser allows is worked out" {
+  var chain = "let a0 = 1"
+  for n in 0..498 { chain.add(" let a{n + 1} = a{n}") }
+  expect answer("{chain} a498") == "1"
+}
