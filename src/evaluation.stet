@@ -77,6 +77,23 @@ fn Evaluation.value(edit self, expr: Expr) -> Value {
       @notes.push(:condition(condition.text, holds))
       if holds { @value(if_true) } else { @value(if_false) }
     }
+    :extreme(extreme, first, rest) => {
+      var best = @value(first)
+      for candidate in rest {
+        value = @value(candidate)
+        is_better = if extreme == :max { is_above(value, best) } else { is_above(best, value) }
+        if is_better { best = value }
+      }
+
+      best
+    }
+    :growth(earlier, later) => {
+      base = @number(earlier)
+      ratio =
+        @number(later).over(base) else fail @rejection(earlier.at, Undefined.zero_divisor.message)
+      :number(ratio.minus(whole(1)))
+    }
+    :rounded(inner, rounding) => :number(rounding.apply(@number(inner)))
   }
 }
 

@@ -51,6 +51,18 @@ test "each comparison, on each ordered kind" {
   expect operators.map(op => answer("{high} {op} {low}")).join(" ") == "no no no yes yes yes"
 }
 
+test "min, max, growth, round and money" {
+  expect answer("min(3%, 1%, 2%)") == "1%"
+  expect answer("max(1,000, rent, 1,100)") == "1,200.00"
+  expect answer("max(start_month, 2023-01)") == "2023-01"
+  expect answer("growth(from RPI[2023-01] to RPI[2024-01])") == "3.333333…%"
+  expect answer("growth(from rent to start_rent)") == "-16.666666…%"
+  expect answer("growth(from 0 to 1)") == "the review on 2024-03-31 divides by zero"
+  expect answer("round(growth(from 300 to 310) to 0.1% up)") == "3.4%"
+  expect answer("round(rent / 7 to 5 half up)") == "170.00"
+  expect answer("money(50,000) * 103%") == "51,500.00"
+}
+
 test "the names that a review provides" {
   expect Fact.all.map(fact => answer(fact.name)).join(" ")
     == "1,200.00 1,000.00 2 2024-03-31 2024-03 2023-03-25 2023-03 2022-06-24 2022-06"

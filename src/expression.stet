@@ -2,6 +2,7 @@
 import time { Date, YearMonth }
 import ./fraction { Fraction }
 import ./kinds { Kind, Operator }
+import ./rounding { Rounding }
 
 pub type Value = number(Fraction) | truth(Bool) | date(Date) | month(YearMonth) | months(Size)
 
@@ -30,6 +31,8 @@ pub table Fact   | kind: Kind {
   start_month    | :month
 }
 
+pub type Extreme = min | max
+
 pub type Form =
   | literal(Value)
   | fact(Fact)
@@ -39,6 +42,9 @@ pub type Form =
   | inverted(Expr)
   | binary(Operator, Expr, Expr)
   | choice(condition: Formula, if_true: Expr, if_false: Expr)
+  | extreme(Extreme, first: Expr, rest: List<Expr>)
+  | growth(earlier: Expr, later: Expr)
+  | rounded(Expr, Rounding)
 
 // `depth` is how far evaluation may have to recurse, counting through named values.
 pub data Expr { at: Size, kind: Kind, depth: Size, form: Form }
@@ -53,8 +59,9 @@ pub fn Form.deepest_part(self, definitions: [Definition]) -> Size {
   match self {
     :literal(_) | :fact(_) => 0
     :named(position) => definitions[position].formula.expr.depth
-    :figure(_, inner) | :negated(inner) | :inverted(inner) => inner.depth
-    :binary(_, left, right) => max(left.depth, right.depth)
+    :figure(_, inner) | :negated(inner) | :inverted(inner) | :rounded(inner, _) => inner.depth
+    :binary(_, left, right) | :growth(left, right) => max(left.depth, right.depth)
+    :extreme(_, first, rest) => max(first.depth, rest.map(expr => expr.depth).max() else 0)
     :choice(condition, if_true, if_false) =>
       max(condition.expr.depth, max(if_true.depth, if_false.depth))
   }

@@ -1,8 +1,9 @@
 // Parses formulas. Names and kinds are checked here, so a mistake is found even in a branch that no
 // review has taken yet.
-import ./expression { Expr, Fact, Form, Formula, Value }
+import ./expression { Expr, Extreme, Fact, Form, Formula }
 import ./kinds { Kind, Level, Operator }
 import ./problem { Problem }
+import ./rounding { Rounding }
 import ./scope { Scope, is_keyword }
 import ./tokens { Tokens }
 
@@ -100,6 +101,11 @@ fn parse_signed(edit tokens: Tokens, scope: Scope) -> Expr {
 fn parse_term(edit tokens: Tokens, scope: Scope) -> Expr {
   at = tokens.peek().at
   if tokens.eat("if") { return parse_choice(edit tokens, scope, at) }
+  if tokens.eat("min (") { return parse_extreme(edit tokens, scope, at, :min) }
+  if tokens.eat("max (") { return parse_extreme(edit tokens, scope, at, :max) }
+  if tokens.eat("growth (") { return parse_growth(edit tokens, scope, at) }
+  if tokens.eat("round (") { return parse_round(edit tokens, scope, at) }
+  if tokens.eat("money (") { return parse_money(edit tokens, scope, at) }
   if tokens.eat("(") {
     inner = parse_level(edit tokens, scope, :either)
     tokens.need(")")
@@ -156,4 +162,62 @@ fn parse_choice(edit tokens: Tokens, scope: Scope, at: Size) -> Expr {
   kind = kinds.common(if_true.kind, if_false.kind)
     else fail Problem(at, "'then' gives {if_true.kind.noun}, but 'else' gives {if_false.kind.noun}")
   node(scope, at, kind, :choice(condition, if_true, if_false))
+}
+
+// This and the functions below begin after the opening parenthesis.
+fn parse_extreme(edit tokens: Tokens, scope: Scope, at: Size, extreme: Extreme) -> Expr {
+  first = parse_level(edit tokens, scope, :either)
+  var kind = first.kind, rest = List<Expr>()
+  if not kind.is_ordered() {
+    fail Problem(first.at, "can't use '{extreme.name}' with {kind.noun}")
+  }
+
+  while rest.is_empty() or not tokens.eat(")") {
+    tokens.need(",")
+    next = parse_level(edit tokens, scope, :either)
+    kind = kinds.common(kind, next.kind)
+      else fail Problem(next.at, "can't use '{extreme.name}' with {kind.noun} and {next.kind.noun}")
+    rest.push(next)
+  }
+
+  node(scope, at, kind, :extreme(extreme, first, rest))
+}
+
+fn parse_growth(edit tokens: Tokens, scope: Scope, at: Size) -> Expr {
+  tokens.need("from")
+  earlier = parse_level(edit tokens, scope, :either)
+  tokens.need("to")
+  later = parse_level(edit tokens, scope, :either)
+  tokens.need(")")
+  if kinds.common(earlier.kind, later.kind) is not some(:number | :money) {
+    fail Problem(at, "can't use 'growth' with {earlier.kind.noun} and {later.kind.noun}")
+  }
+
+  node(scope, at, :percentage, :growth(earlier, later))
+}
+
+fn parse_round(edit tokens: Tokens, scope: Scope, at: Size) -> Expr {
+  inner = parse_level(edit tokens, scope, :either)
+  if not inner.kind.is_numeric {
+    fail Problem(inner.at, "can't use 'round' with {inner.kind.noun}")
+  }
+
+  tokens.need("to")
+  step = if inner.kind == :percentage {
+    tokens.positive_percentage("0.1%")
+  } else {
+    tokens.positive_number("0.01")
+  }
+
+  rounding = Rounding { step, mode: tokens.rounding_mode() }
+  tokens.need(")")
+  node(scope, at, inner.kind, :rounded(inner, rounding))
+}
+
+// Marks a number as money, so that a percentage of it is money too.
+fn parse_money(edit tokens: Tokens, scope: Scope, at: Size) -> Expr {
+  inner = parse_level(edit tokens, scope, :either)
+  check_kind(inner, :number, "'money'")
+  tokens.need(")")
+  Expr { ..inner, at, kind: :money }
 }

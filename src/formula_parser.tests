@@ -31,6 +31,18 @@ test "kinds that don't go together are refused, even in a branch that's never ta
   expect checked("-review_date") == "1:1: can't use '-' with a date"
 }
 
+test "a function checks what it's given" {
+  expect checked("min(1,200)") == "1:10: expected ',', but found ')'"
+  expect checked("max(1%, 2)") == "1:9: can't use 'max' with a percentage and a number"
+  expect checked("max(1 < 2, 2 < 3)") == "1:5: can't use 'max' with a condition"
+  expect checked("growth(from 2020-01 to 2021-01)")
+    == "1:1: can't use 'growth' with a month and a month"
+  expect checked("round(3.14% to 0.1 up)")
+    == "1:16: expected a percentage above zero such as 0.1%, but found '0.1'"
+  expect checked("round(review_date to 1 up)") == "1:7: can't use 'round' with a date"
+  expect checked("money(3%)") == "1:7: 'money' needs a number, but this is a percentage"
+}
+
 test "a name is defined once, before it's used" {
   expect checked("let a = a + 1") == "1:9: 'a' has no value here; give it one above with 'let'"
   expect checked("let a = 1 let a = 2") == "1:15: 'a' already has a value"

@@ -74,6 +74,16 @@ pub fn Tokens.positive_number(edit self, example: Str) -> Fraction {
   number
 }
 
+pub fn Tokens.positive_percentage(edit self, example: Str) -> Fraction {
+  meaning = copy @peek().meaning
+  if meaning is not :percentage(number) or not number.is_positive() {
+    fail @expected("a percentage above zero such as {example}")
+  }
+
+  @advance()
+  number
+}
+
 // Reads a length of time, such as "2 months" or "1 year", if one comes next.
 pub fn Tokens.eat_months(edit self) -> MonthCount? {
   if @peek().meaning is not :number(_) { return none }
