@@ -35,6 +35,15 @@ pub fn Tokens.need(edit self, phrase: Str) {
   if not @eat(phrase) { fail @expected("'{phrase}'") }
 }
 
+// Returns the first of the choices whose phrase comes next.
+pub fn Tokens.choose<T: Copy>(edit self, choices: [T], phrase_of: fn(T) -> Text) -> T {
+  for choice in choices {
+    if @eat(phrase_of(choice)) { return choice }
+  }
+
+  fail @expected(choices.map(choice => "'{phrase_of(choice)}'").join(" or "))
+}
+
 pub fn Tokens.expected(self, what: Str) -> Problem {
   found = if @is_at_end() { "the end of the file" } else { "'{@peek().text}'" }
   Problem(@peek().at, "expected {what}, but found {found}")
@@ -108,10 +117,4 @@ pub fn Tokens.money_rounding(edit self) -> Rounding {
   Rounding { step, mode: @rounding_mode() }
 }
 
-pub fn Tokens.rounding_mode(edit self) -> Mode {
-  for mode in Mode.all {
-    if @eat(mode.words) { return mode }
-  }
-
-  fail @expected("'up', 'down', 'half up', 'half down' or 'half even'")
-}
+pub fn Tokens.rounding_mode(edit self) -> Mode { @choose(Mode.all, mode => Text(mode.words)) }
