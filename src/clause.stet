@@ -11,6 +11,12 @@ import ./tokens { Tokens }
 // A clause gives either the percentage change or the new rent itself.
 pub type Basis = change(Formula) | new_rent(Formula)
 
+pub fn Basis.formula(self) -> read Formula {
+  match self {
+    :change(formula) | :new_rent(formula) => formula
+  }
+}
+
 pub data Clause {
   at: Size,
   title: Text?,

@@ -105,6 +105,6 @@ test "each figure and named value is noted once, before what uses it" {
 
 test "the deepest formula that the parser allows is worked out" {
   var chain = "let a0 = 1"
-  for n in 0..498 { chain.add(" let a{n + 1} = a{n}") }
-  expect answer("{chain} a498") == "1"
+  for n in 0..198 { chain.add(" let a{n + 1} = a{n}") }
+  expect answer("{chain} a198") == "1"
 }

@@ -3,12 +3,11 @@
 import ./expression { Expr, Extreme, Fact, Form, Formula }
 import ./kinds { Kind, Level, Operator }
 import ./problem { Problem }
-import ./rounding { Rounding }
 import ./scope { Scope, is_keyword }
 import ./tokens { Tokens }
 
 // Keeps parsing and evaluation within the stack.
-const max_nesting = 500
+const max_nesting = 200
 
 pub fn parse_formula(edit tokens: Tokens, scope: Scope) -> Formula {
   start = tokens.position
@@ -47,6 +46,8 @@ fn node(scope: Scope, at: Size, kind: Kind, take form: Form) -> Expr {
 
 // Reads operands that are joined by operators of this level, from left to right.
 fn parse_level(edit tokens: Tokens, scope: Scope, level: Level) -> Expr {
+  max_depth max_nesting * Level.all.size
+
   var left = parse_operand(edit tokens, scope, level)
   loop {
     at = tokens.peek().at
@@ -209,7 +210,7 @@ fn parse_round(edit tokens: Tokens, scope: Scope, at: Size) -> Expr {
     tokens.positive_number("0.01")
   }
 
-  rounding = Rounding { step, mode: tokens.rounding_mode() }
+  rounding = tokens.rounding_to(step)
   tokens.need(")")
   node(scope, at, inner.kind, :rounded(inner, rounding))
 }

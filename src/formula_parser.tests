@@ -56,11 +56,11 @@ test "an unfinished formula says what it expected" {
 }
 
 test "a formula that would overflow the stack is refused" {
-  expect checked("{"(".repeat(400)}1{")".repeat(400)}") == "number"
+  expect checked("{"(".repeat(199)}1{")".repeat(199)}") == "number"
   expect checked("{each("(", "-", "not ", "if ", "RPI[", "1 + ").repeat(5000)}1")
-    .ends_with("500 steps deep")
+    .ends_with("200 steps deep")
 
   var chain = "let a0 = 1"
   for n in 0..600 { chain.add(" let a{n + 1} = a{n}") }
-  expect checked(chain).ends_with("500 steps deep")
+  expect checked(chain).ends_with("200 steps deep")
 }

@@ -13,3 +13,14 @@ pub const opening = """
   round payments to 0.01 half up
 
   """
+
+// Prices rise by 6%, 10%, 1% and then fall by 2%.
+pub const november_cpi = """
+  index,month,value,published
+  CPI,2019-11,100,2019-12-18
+  CPI,2020-11,106,2020-12-16
+  CPI,2021-11,116.6,2021-12-15
+  CPI,2022-11,117.766,2022-12-14
+  CPI,2023-11,115.41068,2023-12-20
+  CPI,2023-12,116,2024-01-17
+  """

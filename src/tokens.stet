@@ -114,7 +114,13 @@ pub fn Tokens.eat_months(edit self) -> MonthCount? {
 pub fn Tokens.money_rounding(edit self) -> Rounding {
   @need("to")
   step = @positive_number("0.01")
-  Rounding { step, mode: @rounding_mode() }
+  @rounding_to(step)
 }
 
-pub fn Tokens.rounding_mode(edit self) -> Mode { @choose(Mode.all, mode => Text(mode.words)) }
+// Reads the mode that follows a step, such as "half up".
+pub fn Tokens.rounding_to(edit self, step: Fraction) -> Rounding {
+  mode = @choose(Mode.all, each_mode => Text(each_mode.words))
+
+  // allow(slow-guard): it's one comparison for each rounding that a lease names.
+  Rounding { step, mode }
+}

@@ -1,0 +1,65 @@
+import ./helpers { november_cpi, opening }
+import ./problem
+
+const inflation =
+  "let inflation = growth(from CPI[previous_month - 2 months] to CPI[review_month - 2 months])"
+
+// Gives each payment's amount, or else why the lease is rejected.
+fn amounts(clauses: Str) -> Text {
+  schedule = build(
+    lease.parse("{opening}{inflation} {clauses}"),
+    figures.read(november_cpi),
+  ) catch problem.Problem(e) {
+    return e.message
+  }
+
+  schedule.payments.map(payment => payment.amount.text()).join(" ")
+}
+
+fn yearly(statements: Str) -> Text {
+  amounts("review every year from 2021-01-01 {statements} round rent to 1 half up end")
+}
+
+test "each review builds on the last rounded rent" {
+  expect yearly("change inflation") == "10000 10600 11660 11777 11541"
+  expect yearly("change inflation floor 0% cap 5%") == "10000 10500 11025 11135 11135"
+}
+
+test "excess is carried until there's room for it" {
+  // 1 and 5 points are carried. Then 4 are used on top of 1%, and 2 on top of the floor.
+  expect yearly("change inflation floor 0% cap 5% carry excess forward")
+    == "10000 10500 11025 11576 11808"
+}
+
+test "a clause that doesn't carry leaves the excess for one that does" {
+  carrying = "review on 2021-01-01, 2023-01-01, 2024-01-01 change if review_number = 1 then 7% else 0% cap 5% carry excess forward"
+  plain = "review on 2022-01-01 change 0% cap 5%"
+  expect amounts("{carrying} round rent to 1 up end {plain} round rent to 1 up end")
+    == "10000 10500 10500 10710 10710"
+}
+
+test "a new rent is held to the floor and the cap too" {
+  expect yearly("new rent start_rent * CPI[review_month - 2 months] / 100 floor 0% cap 5%")
+    == "10000 10500 11025 11576 11576"
+}
+
+test "a review inside a period splits its payment" {
+  // 10,000 x 364/365 and 13,650 x 1/365.
+  expect amounts("review on 2023-12-31 new rent 13,650 round rent to 1 up end")
+    == "10000 10000 10000 9972.6 37.4 13650"
+}
+
+test "a review that makes no sense is rejected" {
+  expect yearly("change 1% floor inflation cap 8%")
+    == "the review on 2022-01-01 has a floor of 10%, which is above its cap of 8%"
+  expect yearly("change -100%")
+    == "the review on 2021-01-01 gives a rent of 0.00, but a rent must be above zero"
+}
+
+test "a late figure is rejected wherever the clause needs it" {
+  late = "growth(from 100 to CPI[2023-12])"
+  statements =
+    each("change {late}", "change 1% cap {late}", "change 1% floor {late}", "new rent CPI[2023-12]")
+  expect amounts("review on 2024-01-16 {statements} round rent to 1 up end")
+    == "the review on 2024-01-16 needs CPI for 2023-12, which wasn't published until 2024-01-17"
+}
