@@ -1,0 +1,147 @@
+// Writes a schedule for people to read: the working behind each new rent, and then the payments.
+import unicode
+import ./clause { Clause }
+import ./evaluation { Note }
+import ./expression { Formula }
+import ./fraction { Fraction, whole }
+import ./lease { Lease }
+import ./payments { Payment, Terms }
+import ./review { Review }
+import ./schedule { Schedule }
+
+pub fn text(lease: Lease, schedule: Schedule) -> Text {
+  start = lease.particulars
+  terms = start.payable
+  var out = ""
+  if start.title is some(title) { out.add("{title}\n") }
+  out.add("Term: {start.term.start} to {start.term.last_day()}\n")
+  out.add("Starting rent: {start.rent.money_text()} per {terms.unit.name}, ")
+  out.add("payable {terms.frequency.words} {terms.timing.words}\n")
+
+  for at, held in schedule.reviews {
+    clause = lease.clauses[lease.reviews[at].clause]
+    title = if clause.title is some(name) { " ({name})" } else { "" }
+    out.add("\nReview {held.occasion.number} on {held.occasion.date}{title}\n")
+    out.add(unicode.format_table(working(clause, held, terms), []))
+  }
+
+  out.add("\nPayments, each rounded {terms.rounding.text()}\n")
+  out.add(payment_table(terms, schedule.payments))
+  out
+}
+
+fn step(label: Str, detail: Str) -> List<Text> { ["  {label}", Text(detail)] }
+
+fn working(clause: Clause, held: Review, terms: Terms) -> List<List<Text>> {
+  before = held.occasion.rent.money_text()
+  var steps = held.notes.map(note => note_step(note))
+  match clause.basis {
+    :change(formula) =>
+      steps.push(step("Change", equation(formula.text, held.asked.percent_text())))
+    :new_rent(formula) => {
+      steps.push(step("Rent asked", equation(formula.text, held.asked.money_text())))
+      steps.push(step("Change", "{held.change.percent_text()} on {before}"))
+    }
+  }
+
+  if clause.floor is some(formula) and held.collar.floor is some(floor) {
+    effect = if held.outcome.floored == held.change {
+      "not needed"
+    } else {
+      "so the change is raised to it"
+    }
+
+    steps.push(step("Floor", "{limit_text(formula, floor)}, {effect}"))
+  }
+
+  if clause.cap is some(formula) and held.collar.cap is some(cap) {
+    steps.push(step("Cap", "{limit_text(formula, cap)}, {cap_effect(held.outcome.floored, cap)}"))
+  }
+
+  if clause.carries_excess or held.brought.is_positive() {
+    steps.push(step("Excess", excess_text(held)))
+  }
+
+  factor = whole(1).plus(held.outcome.applied).percent_text()
+  steps.push(
+    step("Applied", "{applied_text(held)}, so {before} x {factor} = {held.exact_rent.money_text()}")
+  )
+  steps.push(
+    step(
+      "New rent",
+      "{held.rent.money_text()} per {terms.unit.name}, rounded {clause.rounding.text()}",
+    )
+  )
+  steps
+}
+
+fn note_step(note: Note) -> List<Text> {
+  match note {
+    :figure(figure) => step(
+      "Figure",
+      "{figure.index} for {figure.month} = {figure.value.text()}, published {figure.published}",
+    )
+    :named(name, formula, kind, value) =>
+      step("Value", "{name} = {equation(formula, value.text(kind))}")
+    :condition(formula, holds) => step("Condition", "{formula}: {if holds { "yes" } else { "no" }}")
+  }
+}
+
+// A formula that's just its own value isn't repeated.
+fn equation(formula: Str, value: Str) -> Text {
+  if formula == value { Text(value) } else { "{formula} = {value}" }
+}
+
+fn limit_text(formula: Formula, value: Fraction) -> Text {
+  equation(formula.text, value.percent_text())
+}
+
+fn cap_effect(floored: Fraction, cap: Fraction) -> Text {
+  if floored.is_above(cap) { return "exceeded by {floored.minus(cap).percent_text()}" }
+  if floored == cap {
+    "with no room under it"
+  } else {
+    "with {cap.minus(floored).percent_text()} of room under it"
+  }
+}
+
+fn excess_text(held: Review) -> Text {
+  outcome = held.outcome
+  movement = if outcome.banked.is_positive() {
+    "{outcome.banked.percent_text()} added"
+  } else {
+    "{outcome.used.percent_text()} used"
+  }
+
+  "{held.brought.percent_text()} brought forward, {movement}, {outcome.carried.percent_text()} carried forward"
+}
+
+fn applied_text(held: Review) -> Text {
+  outcome = held.outcome
+  if not outcome.used.is_positive() { return outcome.applied.percent_text() }
+  "{outcome.floored.percent_text()} + {outcome.used.percent_text()} = {outcome.applied.percent_text()}"
+}
+
+fn payment_table(terms: Terms, payments: [Payment]) -> Text {
+  var rows: List<List<Text>> = [["  Due", "From", "To", "Rent", "Amount", "Part period"]]
+  var total = whole(0)
+  for payment in payments {
+    rows.push([
+      "  {payment.due}",
+      "{payment.days.start}",
+      "{payment.days.last_day()}",
+      payment.rent.money_text(),
+      payment.amount.money_text(),
+      part_period_text(terms, payment),
+    ])
+    total = total.plus(payment.amount)
+  }
+
+  rows.push(["  Total", "", "", "", total.money_text()])
+  unicode.format_table(rows, [:left, :left, :left, :right, :right])
+}
+
+fn part_period_text(terms: Terms, payment: Payment) -> Text {
+  if payment.days == payment.period { return "" }
+  "{terms.instalment(payment.rent).money_text()} x {payment.days.days()}/{payment.period.days()} days"
+}

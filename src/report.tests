@@ -1,0 +1,68 @@
+import ./figures
+import ./helpers { november_cpi, opening }
+
+fn reported(clauses: Str) -> Text {
+  parsed = lease.parse("{opening}{clauses}")
+  text(parsed, schedule.build(parsed, figures.read(november_cpi)))
+}
+
+test "the working and the payments" {
+  clauses = """
+    review "Clause 3" on 2021-01-01
+      let rise = growth(from CPI[2019-11] to CPI[2020-11])
+      change if rise > 0% then rise else 0%
+      floor 1% cap 2% + 2% carry excess forward round rent to 1 up
+    end
+    review on 2022-01-01 new rent 10,000 round rent to 0.01 down end
+    review on 2023-07-01 change -1% / 3 floor 1% cap 2.5% carry excess forward round rent to 100 half up end
+    """
+
+  expect reported(clauses) == """
+    Unit 4
+    Term: 2020-01-01 to 2024-12-31
+    Starting rent: 10,000.00 per year, payable yearly in advance
+
+    Review 1 on 2021-01-01 (Clause 3)
+      Figure     CPI for 2019-11 = 100, published 2019-12-18
+      Figure     CPI for 2020-11 = 106, published 2020-12-16
+      Value      rise = growth(from CPI[2019-11] to CPI[2020-11]) = 6%
+      Condition  rise > 0%: yes
+      Change     if rise > 0% then rise else 0% = 6%
+      Floor      1%, not needed
+      Cap        2% + 2% = 4%, exceeded by 2%
+      Excess     0% brought forward, 2% added, 2% carried forward
+      Applied    4%, so 10,000.00 x 104% = 10,400.00
+      New rent   10,400.00 per year, rounded to 1 up
+
+    Review 2 on 2022-01-01
+      Rent asked  10,000 = 10,000.00
+      Change      -3.846153…% on 10,400.00
+      Excess      2% brought forward, 0% used, 2% carried forward
+      Applied     -3.846153…%, so 10,400.00 x 96.153846…% = 10,000.00
+      New rent    10,000.00 per year, rounded to 0.01 down
+
+    Review 3 on 2023-07-01
+      Change    -1% / 3 = -0.333333…%
+      Floor     1%, so the change is raised to it
+      Cap       2.5%, with 1.5% of room under it
+      Excess    2% brought forward, 1.5% used, 0.5% carried forward
+      Applied   1% + 1.5% = 2.5%, so 10,000.00 x 102.5% = 10,250.00
+      New rent  10,300.00 per year, rounded to 100 half up
+
+    Payments, each rounded to 0.01 half up
+      Due         From        To               Rent     Amount  Part period
+      2020-01-01  2020-01-01  2020-12-31  10,000.00  10,000.00
+      2021-01-01  2021-01-01  2021-12-31  10,400.00  10,400.00
+      2022-01-01  2022-01-01  2022-12-31  10,000.00  10,000.00
+      2023-01-01  2023-01-01  2023-06-30  10,000.00   4,958.90  10,000.00 x 181/365 days
+      2023-07-01  2023-07-01  2023-12-31  10,300.00   5,192.33  10,300.00 x 184/365 days
+      2024-01-01  2024-01-01  2024-12-31  10,300.00  10,300.00
+      Total                                          50,851.23
+
+    """
+}
+
+test "a change that's exactly the cap leaves no room" {
+  expect reported("review on 2021-01-01 change 4% cap 4% round rent to 1 up end")
+    .contains("4%, with no room under it")
+}
