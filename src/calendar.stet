@@ -18,6 +18,10 @@ pub fn Period.days(self) -> Int { time.days_between(@start, @end) }
 
 pub fn Period.last_day(self) -> Date { @end.plus_days(-1) else panic("a period has a day in it") }
 
+pub fn earlier(a: Date, b: Date) -> Date {
+  if a < b { a } else { b }
+}
+
 pub data Calendar { days: List<DayOfYear> } where days.size > 0
 
 // The same day of the month, at equal steps through the year.

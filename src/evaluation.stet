@@ -118,7 +118,8 @@ fn Evaluation.figure(edit self, at: Size, index: Text, month: YearMonth) -> Frac
   figure = @figures.for_review(index, month, @occasion.date) catch e {
     reason = match e {
       :too_late(late) => "which wasn't published until {late.published}"
-      :missing if @figures.has_index(index) => "which isn't among the figures"
+      :missing if @figures.has_index(index) =>
+        "which isn't among the figures; add it, or stop earlier with --until"
       :missing => "but there are no figures for {index}"
     }
 

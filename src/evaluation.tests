@@ -89,7 +89,7 @@ test "a figure that the result doesn't depend on isn't needed" {
 
 test "what can't be worked out is rejected" {
   expect answer("RPI[2024-02]")
-    == "the review on 2024-03-31 needs RPI for 2024-02, which isn't among the figures"
+    == "the review on 2024-03-31 needs RPI for 2024-02, which isn't among the figures; add it, or stop earlier with --until"
   expect answer("CPI[2024-01]")
     == "the review on 2024-03-31 needs CPI for 2024-01, but there are no figures for CPI"
   expect answer("1 / (rent - 1,200)") == "the review on 2024-03-31 divides by zero"

@@ -2,6 +2,7 @@
 import cli
 import io
 import system
+import time { Date }
 import ./figures { Figures }
 import ./lease
 import ./problem { Problem }
@@ -12,12 +13,15 @@ import ./schedule
 data Options {
   lease: cli.File,     // the lease and its review clauses
   figures: cli.File?,  // a CSV file with the columns index, month, value and published
+  until: Date?,        // leave out the reviews and payments that begin after this day
 }
 
-Options is cli.Cli { lease as "LEASE", figures as "FIGURES" }
+Options is cli.Cli {
+  lease as "LEASE", figures as "FIGURES", until as "--until DATE"
+}
 
 // Each case holds the message for the user.
-type Failure = rejected(Text) | read_failed(Text) | write_failed(Text)
+type Failure = rejected(Text) | bad_option(Text) | read_failed(Text) | write_failed(Text)
 
 fn read_text(file: cli.File) -> Text {
   text = io.read_text(file.path()) catch e { fail Failure.read_failed("{e}") }
@@ -30,15 +34,20 @@ fn read_figures(file: cli.File) -> Figures {
   }
 }
 
-fn interpret(source: Str, supplied: Figures) -> Text {
+fn interpret(source: Str, supplied: Figures, options: Options) -> Text {
   parsed = lease.parse(source)
-  report.text(parsed, schedule.build(parsed, supplied))
+  start = parsed.particulars.term.start
+  if options.until is some(day) and day < start {
+    fail Failure.bad_option("--until {day} is before the term starts on {start}")
+  }
+
+  report.text(parsed, schedule.build(parsed, supplied, options.until))
 }
 
 fn run(options: Options) {
   source = read_text(options.lease)
   supplied = if options.figures is some(file) { read_figures(file) } else { Figures.empty() }
-  output = interpret(source, supplied) catch Problem(problem) {
+  output = interpret(source, supplied, options) catch Problem(problem) {
     fail Failure.rejected("{options.lease.text()}:{problem.located(source)}")
   }
 
@@ -56,7 +65,7 @@ fn main() -> u8 {
   run(options) catch failure {
     return match failure {
       :rejected(message) => report_error(1, message)
-      :read_failed(message) => report_error(2, message)
+      :bad_option(message) | :read_failed(message) => report_error(2, message)
       :write_failed(message) => report_error(3, message)
     }
   }

@@ -54,6 +54,29 @@ test "a mistake is reported with its file and line" with scenarios {
   })
 }
 
+test "--until stops before the reviews whose figures don't exist yet" with scenarios {
+  with_examples(() => {
+    write_file("early.csv", as_text(shop_figures).cut_text("RPI,2023").0)
+    expect run_command("shop.lease early.csv --until 2023-05-01").stderr
+      .contains("needs RPI for 2023-03")
+
+    shown = run_command("shop.lease early.csv --until 2023-03-25").stdout
+    expect shown.contains("\nShown only until 2023-04-30\n") and not shown.contains("Review 2")
+    expect shown.ends_with(
+      "12,600.00 x 37/91 days\n  Total                                          98,400.00\n"
+    )
+    expect run_command("shop.lease --until 2021-05-01").stdout
+      .contains("Shown only until 2021-06-23")
+
+    expect run_command("shop.lease figures.csv --until {each("2025-04-30", "9999-12-31")}")
+      == CommandResult { stdout: as_text(shop_schedule) }
+    expect run_command("shop.lease --until 2021-04-30") == CommandResult {
+      exit_code: 2,
+      stderr: "rent-review: --until 2021-04-30 is before the term starts on 2021-05-01\n",
+    }
+  })
+}
+
 test "a wrong command line or an unreadable file" with scenarios {
   with_examples(() => {
     expect run_command("shop.lease x")

@@ -1,6 +1,6 @@
 // Turns the rents in force over a lease into payments.
 import time { Date }
-import ./calendar { Calendar, Frequency, Period }
+import ./calendar { Calendar, Frequency, Period, earlier }
 import ./fraction { Fraction, ratio }
 import ./rounding { Rounding }
 
@@ -72,8 +72,4 @@ pub fn Terms.bill(self, stretch: Stretch, term: Period) -> List<Payment> {
 // What a whole payment period costs before rounding, however many days it has.
 pub fn Terms.instalment(self, rent: Fraction) -> Fraction {
   rent.times(ratio(@unit.per_year, @frequency.per_year))
-}
-
-fn earlier(a: Date, b: Date) -> Date {
-  if a < b { a } else { b }
 }

@@ -1,5 +1,6 @@
 // Writes a schedule for people to read: the working behind each new rent, and then the payments.
 import unicode
+import ./calendar { Period }
 import ./clause { Clause }
 import ./evaluation { Note }
 import ./expression { Formula }
@@ -17,6 +18,9 @@ pub fn text(lease: Lease, schedule: Schedule) -> Text {
   out.add("Term: {start.term.start} to {start.term.last_day()}\n")
   out.add("Starting rent: {start.rent.money_text()} per {terms.unit.name}, ")
   out.add("payable {terms.frequency.words} {terms.timing.words}\n")
+  if schedule.end < start.term.end {
+    out.add("Shown only until {Period { ..start.term, end: schedule.end }.last_day()}\n")
+  }
 
   for at, held in schedule.reviews {
     clause = lease.clauses[lease.reviews[at].clause]

@@ -4,17 +4,36 @@ import ./calendar { Period }
 import ./evaluation { Occasion, has_no_late_figure }
 import ./figures { Figures }
 import ./fraction { Fraction, whole }
-import ./lease { Lease }
+import ./lease { Lease, PlannedReview }
 import ./particulars { Particulars }
 import ./payments { Payment, Stretch, covers }
 import ./review { Review }
 
-// `reviews` are in the same order as the lease's.
-pub data Schedule { reviews: List<Review>, payments: List<Payment> }
+// `reviews` are in the same order as the lease's. `end` is the day after the last that's billed.
+pub data Schedule { reviews: List<Review>, payments: List<Payment>, end: Date }
 
-pub fn build(lease: Lease, figures: Figures) -> Schedule {
-  reviews = hold_reviews(lease, figures)
-  Schedule { payments: bill(lease.particulars, reviews, lease.particulars.term.end), reviews }
+// With `until`, the schedule stops after the payment that covers that day. Later reviews aren't
+// held, so their figures needn't exist yet.
+pub fn build(lease: Lease, figures: Figures, until: Date? = none) -> Schedule {
+  require if until is some(day) { lease.particulars.term.start <= day }
+
+  claim if succeeds {
+    covers(result.payments, lease.particulars.term.start, result.end)
+  }
+
+  claim if succeeds and until is none {
+    result.end == lease.particulars.term.end and result.reviews.size == lease.reviews.size
+  }
+
+  var end = lease.particulars.term.end, count = lease.reviews.size
+  if until is some(day) and day < end {
+    count = lease.reviews.partition_point(planned => planned.date <= day)
+    if lease.reviews.get(count) is some(next) { end = next.date }
+    end = calendar.earlier(end, lease.particulars.payable.calendar.period_around(day).end)
+  }
+
+  reviews = hold_reviews(lease, lease.reviews[..count], figures)
+  Schedule { payments: bill(lease.particulars, reviews, end), reviews, end }
 }
 
 // Whether each review starts from the rent and the excess that the one before it left. That's what
@@ -31,11 +50,11 @@ spec fn is_chain(reviews: [Review], first_rent: Fraction) -> Bool {
     }
 }
 
-fn hold_reviews(lease: Lease, figures: Figures) -> List<Review> {
+fn hold_reviews(lease: Lease, plan: [PlannedReview], figures: Figures) -> List<Review> {
   claim if succeeds { is_chain(result, lease.particulars.rent) }
   claim if succeeds {
-    result.size == lease.reviews.size
-      and every at in 0..result.size { result[at].occasion.date == lease.reviews[at].date }
+    result.size == plan.size
+      and every at in 0..result.size { result[at].occasion.date == plan[at].date }
   }
 
   claim if succeeds {
@@ -44,7 +63,7 @@ fn hold_reviews(lease: Lease, figures: Figures) -> List<Review> {
 
   start = lease.particulars
   var reviews = List<Review>()
-  for planned in lease.reviews {
+  for planned in plan {
     previous: read Review? = reviews.last()
     occasion = Occasion {
       number: reviews.size + 1,
