@@ -14,6 +14,7 @@ data Options {
   lease: cli.File,     // the lease and its review clauses
   figures: cli.File?,  // a CSV file with the columns index, month, value and published
   until: Date?,        // leave out the reviews and payments that begin after this day
+  csv: Bool,           // print just the payments, as CSV
 }
 
 Options is cli.Cli {
@@ -41,7 +42,8 @@ fn interpret(source: Str, supplied: Figures, options: Options) -> Text {
     fail Failure.bad_option("--until {day} is before the term starts on {start}")
   }
 
-  report.text(parsed, schedule.build(parsed, supplied, options.until))
+  built = schedule.build(parsed, supplied, options.until)
+  if options.csv { report.payments_csv(built) } else { report.text(parsed, built) }
 }
 
 fn run(options: Options) {

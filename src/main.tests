@@ -77,6 +77,19 @@ test "--until stops before the reviews whose figures don't exist yet" with scena
   })
 }
 
+test "--csv prints just the payments" with scenarios {
+  stdout = """
+    due,from,to,days,days_in_period,rent,amount
+    2021-05-01,2021-05-01,2021-06-23,54,91,48000.00,7120.88
+    2021-06-24,2021-06-24,2021-09-28,97,97,48000.00,12000.00
+
+    """
+
+  with_examples(() => {
+    expect run_command("shop.lease --csv --until 2021-07-01") == CommandResult { stdout }
+  })
+}
+
 test "a wrong command line or an unreadable file" with scenarios {
   with_examples(() => {
     expect run_command("shop.lease x")

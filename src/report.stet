@@ -1,4 +1,5 @@
-// Writes a schedule for people to read: the working behind each new rent, and then the payments.
+// Writes a schedule: the working behind each new rent, and then the payments.
+import csv
 import unicode
 import ./calendar { Period }
 import ./clause { Clause }
@@ -148,4 +149,23 @@ fn payment_table(terms: Terms, payments: [Payment]) -> Text {
 fn part_period_text(terms: Terms, payment: Payment) -> Text {
   if payment.days == payment.period { return "" }
   "{terms.instalment(payment.rent).money_text()} x {payment.days.days()}/{payment.period.days()} days"
+}
+
+// Just the payments, for a spreadsheet or an accounts system. Each cell is a date or a number.
+pub fn payments_csv(schedule: Schedule) -> Text {
+  var out = csv.Writer.for_programs(',', line_ending: :lf)
+  out.write_row(["due", "from", "to", "days", "days_in_period", "rent", "amount"])
+  for payment in schedule.payments {
+    out.write_row([
+      "{payment.due}",
+      "{payment.days.start}",
+      "{payment.days.last_day()}",
+      "{payment.days.days()}",
+      "{payment.period.days()}",
+      payment.rent.text(2),
+      payment.amount.text(2),
+    ])
+  }
+
+  out.take_text()
 }
