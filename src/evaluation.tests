@@ -108,3 +108,36 @@ test "the deepest formula that the parser allows is worked out" {
   for n in 0..198 { chain.add(" let a{n + 1} = a{n}") }
   expect answer("{chain} a198") == "1"
 }
+
+table Operand | text: Str {
+  zero        | "0"
+  number      | "-2.5"
+  percentage  | "3%"
+  money       | "rent"
+  condition   | "(1 < 2)"
+  date        | "review_date"
+  month       | "2024-01"
+  span        | "2 months"
+}
+
+// Evaluation panics on kinds that the parser should have refused, so this tries every pairing.
+test "whatever the parser accepts is worked out or rejected, without a panic" {
+  for a in Operand.all.map(operand => operand.text) {
+    for b in Operand.all.map(operand => operand.text) {
+      var formulas = Operator.all.map(operator => "{a} {operator.text} {b}")
+      formulas.extend([
+        "min({a}, {b})",
+        "growth(from {a} to {b})",
+        "if {a} then {b} else {b}",
+        "if 1 > 2 then {a} else {b}",
+        "-{a} + {b}",
+        "not {a} or {b}",
+        "RPI[{a}] * {b}",
+        "money({a}) / {b}",
+        "round({a} to {b} up)",
+      ])
+
+      for formula in formulas { expect not answer(formula).is_empty() }
+    }
+  }
+}
