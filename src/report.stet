@@ -74,7 +74,7 @@ fn working(clause: Clause, held: Review, terms: Terms) -> List<List<Text>> {
   steps.push(
     step(
       "New rent",
-      "{held.rent.money_text()} per {terms.unit.name}, rounded {clause.rounding.text()}",
+      "{held.rent.money_text()} per {terms.unit.name}, rounded {held.rounding.text()}",
     )
   )
   steps

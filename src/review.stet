@@ -7,24 +7,26 @@ import ./figures { Figures }
 import ./fraction { Fraction, whole }
 import ./rounding { Rounding }
 
-// A new rent, and every number that went into it. The working is printed from these.
-pub data Review {
-  occasion: Occasion,
-  notes: List<Note>,
-  asked: Fraction,   // The value of the clause's `change` or `new rent`.
-  change: Fraction,  // The same, as a change to the rent.
-  collar: Collar,
-  brought: Fraction,  // The excess that earlier reviews left.
-  outcome: Outcome,
-  exact_rent: Fraction,
-  rent: Fraction,
+// A new rent, and every number that went into it. The working is printed from these. Only `hold`
+// makes one, so its claims are true of every review.
+pub type Review {
+  pub readonly occasion: Occasion,
+  pub readonly notes: List<Note>,
+  pub readonly asked: Fraction,   // The value of the clause's `change` or `new rent`.
+  pub readonly change: Fraction,  // The same, as a change to the rent.
+  pub readonly collar: Collar,
+  pub readonly brought: Fraction,  // The excess that earlier reviews left.
+  pub readonly outcome: Outcome,
+  pub readonly exact_rent: Fraction,
+  pub readonly rounding: Rounding,
+  pub readonly rent: Fraction,
 }
 
-// Whether the rent follows from the review's own numbers, by its collar and this rounding.
-pub spec fn Review.adds_up(self, rounding: Rounding) -> Bool {
+// Whether the rent follows from the review's own numbers, by its collar and its rounding.
+spec fn Review.adds_up(self) -> Bool {
   @outcome == @collar.apply(@change, @brought)
     and @exact_rent == @occasion.rent.times(whole(1).plus(@outcome.applied))
-    and @rent == rounding.apply(@exact_rent)
+    and @rent == @rounding.apply(@exact_rent)
 }
 
 pub fn hold(
@@ -38,11 +40,12 @@ pub fn hold(
     result.occasion == occasion
       and result.brought == brought
       and has_no_late_figure(result.notes, occasion.date)
-      and result.adds_up(clause.rounding)
+      and result.adds_up()
+      and result.rounding == clause.rounding
       and result.rent.is_positive()
   }
 
-  // The clause's limits are the ones that are applied.
+  // None of the clause's limits is left out.
   claim if succeeds {
     (result.collar.floor is none) == (clause.floor is none)
       and (result.collar.cap is none) == (clause.cap is none)
@@ -85,6 +88,7 @@ pub fn hold(
     brought,
     outcome,
     exact_rent,
+    rounding: clause.rounding,
     rent,
   }
 }

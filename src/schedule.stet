@@ -18,47 +18,55 @@ pub fn build(lease: Lease, figures: Figures, until: Date? = none) -> Schedule {
   require if until is some(day) { lease.particulars.term.start <= day }
 
   claim if succeeds {
+    is_chain(result.reviews, lease.particulars.rent) and use_no_late_figure(result.reviews)
+  }
+
+  claim if succeeds {
     covers(result.payments, lease.particulars.term.start, result.end)
+      and every payment in result.payments {
+        any count in 0..=result.reviews.size {
+          follows_reviews(payment, lease.particulars.rent, result.reviews, count)
+        }
+      }
   }
 
   claim if succeeds and until is none {
     result.end == lease.particulars.term.end and result.reviews.size == lease.reviews.size
   }
 
-  var end = lease.particulars.term.end, count = lease.reviews.size
+  var end = lease.particulars.term.end, review_count = lease.reviews.size
   if until is some(day) and day < end {
-    count = lease.reviews.partition_point(planned => planned.date <= day)
-    if lease.reviews.get(count) is some(next) { end = next.date }
+    review_count = lease.reviews.partition_point(planned => planned.date <= day)
+    if lease.reviews.get(review_count) is some(next) { end = next.date }
     end = calendar.earlier(end, lease.particulars.payable.calendar.period_around(day).end)
   }
 
-  reviews = hold_reviews(lease, lease.reviews[..count], figures)
+  reviews = hold_reviews(lease, lease.reviews[..review_count], figures)
   Schedule { payments: bill(lease.particulars, reviews, end), reviews, end }
 }
 
 // Whether each review starts from the rent and the excess that the one before it left. That's what
 // keeps excess from being used twice.
 spec fn is_chain(reviews: [Review], first_rent: Fraction) -> Bool {
-  (if reviews.first() is some(first) {
-    first.occasion.rent == first_rent and first.brought.top() == 0
-  } else {
-    true
-  })
-    and every at in 1..reviews.size {
-      reviews[at].occasion.rent == reviews[at - 1].rent
-        and reviews[at].brought == reviews[at - 1].outcome.carried
-    }
+  first = reviews.first() else return true
+  first.occasion.rent == first_rent and first.brought.top() == 0 and every at in 1..reviews.size {
+    reviews[at].occasion.rent == reviews[at - 1].rent
+      and reviews[at].brought == reviews[at - 1].outcome.carried
+  }
+}
+
+spec fn use_no_late_figure(reviews: [Review]) -> Bool {
+  every held in reviews { has_no_late_figure(held.notes, held.occasion.date) }
 }
 
 fn hold_reviews(lease: Lease, plan: [PlannedReview], figures: Figures) -> List<Review> {
-  claim if succeeds { is_chain(result, lease.particulars.rent) }
   claim if succeeds {
-    result.size == plan.size
-      and every at in 0..result.size { result[at].occasion.date == plan[at].date }
+    is_chain(result, lease.particulars.rent) and use_no_late_figure(result)
   }
 
   claim if succeeds {
-    every held in result { has_no_late_figure(held.notes, held.occasion.date) }
+    result.size == plan.size
+      and every at in 0..result.size { result[at].occasion.date == plan[at].date }
   }
 
   start = lease.particulars
