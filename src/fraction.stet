@@ -48,9 +48,6 @@ pub proof fn sums_keep_order(
   spec common = start.bottom() * part.bottom() * room.bottom()
   spec low = (start.top() * part.bottom() + part.top() * start.bottom()) * room.bottom()
   spec high = (room.top() * start.bottom() + start.top() * room.bottom()) * part.bottom()
-  prove total.equals(low, common)
-  prove limit.equals(high, common)
-  prove low <= high
   numerators_keep_order(total, low, limit, high, common)
 }
 
