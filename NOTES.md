@@ -10,6 +10,8 @@
   The cap and floor limit the percentage, and the rent is then rounded as the clause says.
 - **Which figure counts if an index is revised?** The program doesn't guess. It refuses a file with
   two figures for the same index and month.
+- **Does carried excess ever lapse?** Here it lasts until it's used or the term ends, even past a
+  review that sets a `new rent`.
 
 ## Rules that must always hold
 1. No rent depends on a figure published after its review date. Such a clause is rejected, with the
@@ -21,3 +23,18 @@
 5. Every day of the term is charged exactly once, at the rent in force on that day.
 6. The working shows the numbers that really produced each rent.
 7. A lease or a figures file with a mistake gives an error that says where, and no schedule.
+
+## Other rules that a user would notice
+LANGUAGE.md gives the language's rules. Besides those:
+- A review must fall after the term's first day and within the term, and no two may share a date.
+- A rent must stay above zero, so there are no rent-free periods.
+- A review whose floor is above its cap is rejected.
+- A day that a month doesn't have, such as the 31st, means that month's last day.
+- A review cuts its payment period in two even if the rent doesn't change.
+- A figure must be above zero, and can't be published before the month that it measures begins.
+- An index's name must match the figures file exactly. The file's columns may be in any order, and
+  extra ones are ignored.
+- A missing figure rejects the lease. No other month's figure is used in its place.
+- The term must be within the years 1 to 9998, a number may have 5,000 digits, and a formula may be
+  200 steps deep, counting the named values that it uses.
+- Only the first mistake is reported.
