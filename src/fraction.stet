@@ -62,6 +62,21 @@ pub proof fn sum_is_larger(total: Fraction, start: Fraction, part: Fraction) {
   claim if part.top() > 0 { not at_most(total, start) }
 }
 
+// A product doesn't depend on how its factors are written.
+pub proof fn product_is_exact(
+  product: Fraction,
+  a: Fraction,
+  a_top: Int,
+  a_bottom: Int,
+  b: Fraction,
+  b_top: Int,
+  b_bottom: Int,
+) {
+  require a.equals(a_top, a_bottom), b.equals(b_top, b_bottom)
+  require product.equals(a.top() * b.top(), a.bottom() * b.bottom())
+  claim product.equals(a_top * b_top, a_bottom * b_bottom)
+}
+
 pub fn whole(n: Int) -> Fraction {
   claim result.top() == n and result.bottom() == 1
 

@@ -26,6 +26,7 @@ pub spec fn Rounding.gives(self, exact: Fraction, steps: Int, rounded: Fraction)
 
 pub fn Rounding.apply(self, exact: Fraction) -> Fraction {
   claim @gives(exact, exact.in_steps(@step, @mode.round).top(), result)
+  claim if exact.top() >= 0 { result.top() >= 0 }
 
   exact.in_steps(@step, @mode.round).times(@step)
 }
