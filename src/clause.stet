@@ -28,8 +28,15 @@ pub data Clause {
   rounding: Rounding,
 }
 
+// A review can't be on the term's first day.
+pub spec fn are_within(dates: [Date], term: Period) -> Bool {
+  every date in dates { term.start < date < term.end }
+}
+
 // Reads from `review` to `end`. The names that a clause defines are its own.
 pub fn parse(edit tokens: Tokens, edit scope: Scope, term: Period) -> Clause {
+  claim if succeeds { are_within(result.dates, term) }
+
   at = tokens.peek().at
   tokens.need("review")
   title = tokens.eat_quoted()
@@ -120,6 +127,8 @@ fn parse_percentage(edit tokens: Tokens, scope: Scope, user: Str) -> Formula {
 }
 
 fn parse_dates(edit tokens: Tokens, term: Period) -> List<Date> {
+  claim if succeeds { are_within(result, term) }
+
   if tokens.eat("every") { return parse_series(edit tokens, term) }
   if not tokens.eat("on") { fail tokens.expected("'on' or 'every'") }
 
@@ -130,6 +139,8 @@ fn parse_dates(edit tokens: Tokens, term: Period) -> List<Date> {
 
 // Reads "5 years from DATE", and then "to DATE" if the series stops before the term does.
 fn parse_series(edit tokens: Tokens, term: Period) -> List<Date> {
+  claim if succeeds { are_within(result, term) }
+
   expected = tokens.expected("a length of time such as 'year' or '6 months'")
   step: Int = if tokens.eat("year") {
     12
