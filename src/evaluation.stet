@@ -4,6 +4,7 @@ import ./expression { Definition, Expr, Fact, Value }
 import ./figures { Figure, Figures }
 import ./fraction { Fraction, whole }
 import ./kinds { Kind, Operator }
+import ./meaning { Setting }
 import ./problem { Problem }
 
 // Where the lease stands as a review begins. Before the first, `previous_date` is the start date.
@@ -35,6 +36,13 @@ pub type Evaluation {
   known: Map<Size, Value> = Map(),
 }
   claim has_no_late_figure(@notes, @occasion.date)
+  claim every position, value in @known {
+    position < @definitions.size and @setting().value(@definitions[position].formula.expr) == value
+  }
+
+pub spec fn Evaluation.setting(self) -> Setting {
+  Setting { occasion: @occasion, figures: @figures, definitions: @definitions }
+}
 
 pub fn Evaluation.new(
   take occasion: Occasion,
@@ -45,7 +53,12 @@ pub fn Evaluation.new(
 }
 
 pub fn Evaluation.number(edit self, expr: Expr) -> Fraction {
-  claim @occasion == old @occasion
+  claim identical(@setting(), (old self).setting())
+  claim if succeeds {
+    @setting().value(expr) == Value.number(result)
+  } else {
+    @setting().value(expr) is none
+  }
 
   as_number(@value(expr))
 }
@@ -53,12 +66,19 @@ pub fn Evaluation.number(edit self, expr: Expr) -> Fraction {
 // Only what the result depends on is worked out, so a figure in a branch that isn't taken, or in a
 // named value that isn't used, is never asked for.
 fn Evaluation.value(edit self, expr: Expr) -> Value {
-  claim @occasion == old @occasion
+  claim identical(@setting(), (old self).setting())
+  claim if succeeds { @setting().value(expr) == result } else { @setting().value(expr) is none }
 
   match expr.form {
     :literal(value) => value
     :fact(fact) => @occasion.value_of(fact)
-    :named(position) => @named(position)
+    :named(position) => {
+      if @definitions[position].formula.expr.depth >= expr.depth {
+        panic("a name is defined before it's used")
+      }
+
+      @named(position)
+    }
     :figure(index, month) => {
       :month(measured) = @value(month) else panic("the parser checked that it's a month")
       :number(@figure(expr.at, index, measured))
@@ -79,7 +99,10 @@ fn Evaluation.value(edit self, expr: Expr) -> Value {
     }
     :extreme(extreme, first, rest) => {
       var best = @value(first)
-      for candidate in rest {
+      for done, candidate in rest {
+        invariant identical(@setting(), (old self).setting())
+        invariant @setting().most(extreme, first, rest[..done], expr.depth) == best
+
         value = @value(candidate)
         is_better = if extreme == :max { is_above(value, best) } else { is_above(best, value) }
         if is_better { best = value }
@@ -98,7 +121,11 @@ fn Evaluation.value(edit self, expr: Expr) -> Value {
 }
 
 fn Evaluation.named(edit self, position: Size) -> Value {
-  claim @occasion == old @occasion
+  require position < @definitions.size
+
+  claim identical(@setting(), (old self).setting())
+  spec meant = (old self).setting().value((old @definitions)[position].formula.expr)
+  claim if succeeds { meant == result } else { meant is none }
 
   if @known.get(position) is some(value) { return value }
   definition = @definitions[position]
@@ -155,6 +182,12 @@ table Undefined   | message: Str {
 }
 
 fn combine(operator: Operator, left: Value, right: Value) -> Value {
+  claim if succeeds {
+    meaning.applied(operator, left, right) == result
+  } else {
+    meaning.applied(operator, left, right) is none
+  }
+
   if right is :months(count) {
     return shifted(left, if operator == :plus { count } else { -count })
   }
@@ -164,8 +197,8 @@ fn combine(operator: Operator, left: Value, right: Value) -> Value {
     :minus => :number(as_number(left).minus(as_number(right)))
     :times => :number(as_number(left).times(as_number(right)))
     :over => :number(as_number(left).over(as_number(right)) else fail Undefined.zero_divisor)
-    :equal => :truth(left == right)
-    :unequal => :truth(left != right)
+    :equal => :truth(not is_above(left, right) and not is_above(right, left))
+    :unequal => :truth(is_above(left, right) or is_above(right, left))
     :below => :truth(is_above(right, left))
     :at_most => :truth(not is_above(left, right))
     :above => :truth(is_above(left, right))
@@ -183,6 +216,8 @@ fn shifted(start: Value, months: Int) -> Value {
 }
 
 fn is_above(left: Value, right: Value) -> Bool {
+  claim result == meaning.is_less(right, left)
+
   match (left, right) {
     (:number(a), :number(b)) => a.is_above(b)
     (:date(a), :date(b)) => a > b

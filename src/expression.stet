@@ -47,7 +47,19 @@ pub type Form =
   | rounded(Expr, Rounding)
 
 // `depth` is how far evaluation may have to recurse, counting through named values.
-pub data Expr { at: Size, kind: Kind, depth: Size, form: Form }
+pub data Expr { at: Size, kind: Kind, depth: Size, form: Form } where form.has_parts_below(depth)
+
+fn Form.has_parts_below(self, depth: Size) -> Bool {
+  match self {
+    :literal(_) | :fact(_) | :named(_) => true
+    :figure(_, inner) | :negated(inner) | :inverted(inner) | :rounded(inner, _) =>
+      inner.depth < depth
+    :binary(_, left, right) | :growth(left, right) => left.depth < depth and right.depth < depth
+    :extreme(_, first, rest) => first.depth < depth and rest.all(expr => expr.depth < depth)
+    :choice(condition, if_true, if_false) =>
+      condition.expr.depth < depth and if_true.depth < depth and if_false.depth < depth
+  }
+}
 
 // An expression that the working quotes.
 pub data Formula { text: Text, expr: Expr }

@@ -1,0 +1,127 @@
+// What a formula means, as LANGUAGE.md gives it. Nothing here is run: evaluation is proved to agree
+// with it, so keep the two apart.
+import ./evaluation { Occasion }
+import ./expression { Definition, Expr, Extreme, Fact, Value }
+import ./figures { Figures }
+import ./fraction { Fraction, at_most, whole }
+import ./kinds { Operator }
+import ./rounding { Rounding }
+
+// All that a formula can depend on.
+pub spec data Setting { occasion: Occasion, figures: Figures, definitions: [Definition] }
+
+// Is none if the review has to be rejected, or if the formula is one that the parser refuses.
+pub spec fn Setting.value(self, expr: Expr) -> Value? {
+  decreases (expr.depth, 1, 0)
+
+  match expr.form {
+    :literal(value) => value
+    :fact(fact) => fact_value(fact, @occasion)
+    :named(position) => {
+      named = (try @definitions.get(position)).formula.expr
+      if named.depth < expr.depth { @value(named) } else { none }
+    }
+    :figure(index, month) => {
+      some(:month(measured)) = @value(month) else return none
+      figure = try @figures.listed(index, measured)
+      if figure.published <= @occasion.date { Value.number(figure.value) } else { none }
+    }
+    :negated(inner) => applied(:minus, :number(whole(0)), try @value(inner))
+    :inverted(inner) => {
+      some(:truth(holds)) = @value(inner) else return none
+      Value.truth(not holds)
+    }
+    :binary(operator, left, right) => match (operator, try @value(left)) {
+      (:both, :truth(false)) => Value.truth(false)
+      (:either, :truth(true)) => Value.truth(true)
+      (:both | :either, _) => @value(right)
+      (_, first) => applied(operator, first, try @value(right))
+    }
+    :choice(condition, if_true, if_false) => {
+      some(:truth(holds)) = @value(condition.expr) else return none
+      if holds { @value(if_true) } else { @value(if_false) }
+    }
+    :extreme(extreme, first, rest) => @most(extreme, first, rest, expr.depth)
+    :growth(earlier, later) => {
+      ratio = try applied(:over, try @value(later), try @value(earlier))
+      applied(:minus, ratio, :number(whole(1)))
+    }
+    :rounded(inner, rounding) => {
+      some(:number(exact)) = @value(inner) else return none
+      Value.number(try rounded(exact, rounding))
+    }
+  }
+}
+
+// The least or the greatest of the values, which are all needed. `depth` shows that recursion ends.
+pub spec fn Setting.most(self, extreme: Extreme, first: Expr, rest: [Expr], depth: Size) -> Value? {
+  require first.depth < depth, every other in rest { other.depth < depth }
+  decreases (depth, 0, rest.size)
+
+  claim if result is not none {
+    @value(first) is not none and every other in rest { @value(other) is not none }
+  }
+
+  if rest.is_empty() { return @value(first) }
+  best = try @most(extreme, first, rest[..rest.size - 1], depth)
+  last = try @value(rest[rest.size - 1])
+  match extreme {
+    :min => if is_less(last, best) { last } else { best }
+    :max => if is_less(best, last) { last } else { best }
+  }
+}
+
+pub spec fn fact_value(fact: Fact, occasion: Occasion) -> Value {
+  match fact {
+    :rent => :number(occasion.rent)
+    :start_rent => :number(occasion.start_rent)
+    :review_number => :number(whole(occasion.number))
+    :review_date => :date(occasion.date)
+    :review_month => :month(occasion.date.year_month())
+    :previous_date => :date(occasion.previous_date)
+    :previous_month => :month(occasion.previous_date.year_month())
+    :start_date => :date(occasion.start_date)
+    :start_month => :month(occasion.start_date.year_month())
+  }
+}
+
+pub spec fn applied(operator: Operator, left: Value, right: Value) -> Value? {
+  match (operator, left, right) {
+    (:plus, :date(date), :months(count)) => Value.date(try date.plus_months(count))
+    (_, :date(date), :months(count)) => Value.date(try date.plus_months(-count))
+    (:plus, :month(month), :months(count)) => Value.month(try month.plus_months(count))
+    (_, :month(month), :months(count)) => Value.month(try month.plus_months(-count))
+    (:plus | :minus | :times | :over, :number(a), :number(b)) =>
+      Value.number(try calculated(operator, a, b))
+    (:equal, _, _) => Value.truth(not is_less(left, right) and not is_less(right, left))
+    (:unequal, _, _) => Value.truth(is_less(left, right) or is_less(right, left))
+    (:below, _, _) => Value.truth(is_less(left, right))
+    (:at_most, _, _) => Value.truth(not is_less(right, left))
+    (:above, _, _) => Value.truth(is_less(right, left))
+    (:at_least, _, _) => Value.truth(not is_less(left, right))
+    else => none
+  }
+}
+
+pub spec fn is_less(left: Value, right: Value) -> Bool {
+  match (left, right) {
+    (:number(a), :number(b)) => not at_most(b, a)
+    (:date(a), :date(b)) => a < b
+    (:month(a), :month(b)) => a < b
+    else => false
+  }
+}
+
+// A recursive spec can call code that might panic only through a function whose result is optional.
+// That these operations are exact is claimed where they're defined.
+fn calculated(operator: Operator, a: Fraction, b: Fraction) -> Fraction? {
+  match operator {
+    :plus => a.plus(b)
+    :minus => a.minus(b)
+    :times => a.times(b)
+    :over => a.over(b)
+    else => none
+  }
+}
+
+fn rounded(exact: Fraction, rounding: Rounding) -> Fraction? { rounding.apply(exact) }
