@@ -1,5 +1,6 @@
 // What a formula means, as LANGUAGE.md gives it. Nothing here is run: evaluation is proved to agree
 // with it, so keep the two apart.
+import time { YearMonth }
 import ./evaluation { Occasion }
 import ./expression { Definition, Expr, Extreme, Fact, Value }
 import ./figures { Figures }
@@ -69,6 +70,69 @@ pub spec fn Setting.most(self, extreme: Extreme, first: Expr, rest: [Expr], dept
     :min => if is_less(last, best) { last } else { best }
     :max => if is_less(best, last) { last } else { best }
   }
+}
+
+// Whether they differ in nothing but figures that were published after the review. Those may have
+// any values, or not be there at all.
+pub spec fn differ_only_in_late_figures(a: Setting, b: Setting) -> Bool {
+  identical(a.occasion, b.occasion)
+    and identical(a.definitions, b.definitions)
+    and every index: Text {
+      every month: YearMonth { a.known_figure(index, month) == b.known_figure(index, month) }
+    }
+}
+
+// No formula's value, and no rejection, depends on a figure that's published after its review.
+pub proof fn late_figures_make_no_difference(a: Setting, b: Setting, expr: Expr) {
+  require differ_only_in_late_figures(a, b)
+  decreases (expr.depth, 1, 0)
+
+  claim a.value(expr) == b.value(expr)
+
+  match expr.form {
+    :literal(_) | :fact(_) => {}
+    :named(position) => if a.definitions.get(position) is some(named)
+        and named.formula.expr.depth < expr.depth {
+      late_figures_make_no_difference(a, b, named.formula.expr)
+    }
+    :figure(_, inner) | :negated(inner) | :inverted(inner) | :rounded(inner, _) =>
+      late_figures_make_no_difference(a, b, inner)
+    :binary(_, left, right) | :growth(left, right) => {
+      late_figures_make_no_difference(a, b, left)
+      late_figures_make_no_difference(a, b, right)
+    }
+    :choice(condition, if_true, if_false) => {
+      late_figures_make_no_difference(a, b, condition.expr)
+      late_figures_make_no_difference(a, b, if_true)
+      late_figures_make_no_difference(a, b, if_false)
+    }
+    :extreme(extreme, first, rest) => same_extreme(a, b, extreme, first, rest, expr.depth)
+  }
+}
+
+proof fn same_extreme(
+  a: Setting,
+  b: Setting,
+  extreme: Extreme,
+  first: Expr,
+  rest: [Expr],
+  depth: Size,
+) {
+  require differ_only_in_late_figures(a, b)
+  require first.depth < depth, every other in rest { other.depth < depth }
+  decreases (depth, 0, rest.size)
+
+  claim a.most(extreme, first, rest, depth) == b.most(extreme, first, rest, depth)
+
+  late_figures_make_no_difference(a, b, rest.last() else first)
+  if not rest.is_empty() {
+    same_extreme(a, b, extreme, first, rest[..rest.size - 1], depth)
+  }
+}
+
+spec fn Setting.known_figure(self, index: Text, month: YearMonth) -> Fraction? {
+  figure = try @figures.listed(index, month)
+  if figure.published <= @occasion.date { figure.value } else { none }
 }
 
 pub spec fn fact_value(fact: Fact, occasion: Occasion) -> Value {
