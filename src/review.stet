@@ -2,9 +2,10 @@
 import ./clause { Clause }
 import ./collar { Collar, Outcome }
 import ./evaluation { Evaluation, Note, Occasion, has_no_late_figure }
-import ./expression { Definition, Formula }
+import ./expression { Definition, Formula, Value }
 import ./figures { Figures }
-import ./fraction { Fraction, whole }
+import ./fraction { Fraction, at_most, whole }
+import ./meaning { Setting }
 import ./rounding { Rounding }
 
 // A new rent, and every number that went into it. The working is printed from these. Only `hold`
@@ -29,6 +30,49 @@ spec fn Review.adds_up(self) -> Bool {
     and @rent == @rounding.apply(@exact_rent)
 }
 
+// Whether the review's numbers are the ones that this clause calls for, and its rent follows from
+// them.
+pub spec fn Review.follows(
+  self,
+  clause: Clause,
+  figures: Figures,
+  definitions: [Definition],
+) -> Bool {
+  setting = Setting { occasion: @occasion, figures, definitions }
+  number_of(clause.basis.formula(), setting) == @asked
+    and change_of(clause, setting) == @change
+    and collar_of(clause, setting) == @collar
+    and @rounding == clause.rounding
+    and @adds_up()
+}
+
+spec fn number_of(formula: Formula, setting: Setting) -> Fraction? {
+  some(:number(number)) = setting.value(formula.expr) else return none
+  number
+}
+
+// The change that the clause asks for. Carried excess is no part of it.
+spec fn change_of(clause: Clause, setting: Setting) -> Fraction? {
+  match clause.basis {
+    :change(formula) => number_of(formula, setting)
+    :new_rent(formula) =>
+      (try (try number_of(formula, setting)).over(setting.occasion.rent)).minus(whole(1))
+  }
+}
+
+// Is none if a limit can't be worked out, or if the floor is above the cap.
+spec fn collar_of(clause: Clause, setting: Setting) -> Collar? {
+  floor: Fraction? = if clause.floor is some(formula) {
+    try number_of(formula, setting)
+  } else {
+    none
+  }
+
+  cap: Fraction? = if clause.cap is some(formula) { try number_of(formula, setting) } else { none }
+  if floor is some(low) and cap is some(high) and not at_most(low, high) { return none }
+  Collar { floor, cap, carries_excess: clause.carries_excess }
+}
+
 pub fn hold(
   clause: Clause,
   occasion: Occasion,
@@ -40,16 +84,26 @@ pub fn hold(
     result.occasion == occasion
       and result.brought == brought
       and has_no_late_figure(result.notes, occasion.date)
-      and result.adds_up()
-      and result.rounding == clause.rounding
+      and result.follows(clause, figures, definitions)
       and result.rent.is_positive()
   }
 
-  // None of the clause's limits is left out.
-  claim if succeeds {
-    (result.collar.floor is none) == (clause.floor is none)
-      and (result.collar.cap is none) == (clause.cap is none)
-      and result.collar.carries_excess == clause.carries_excess
+  // A review is rejected only if a formula has no value, its limits cross, or no rent would be
+  // left.
+  spec setting = Setting { occasion, figures, definitions }
+  claim if fails
+      and change_of(clause, setting) is some(change)
+      and collar_of(clause, setting) is some(collar) {
+    factor = whole(1).plus(collar.apply(change, brought).applied)
+    not clause.rounding.apply(occasion.rent.times(factor)).is_positive()
+  }
+
+  // A `new rent` that has no limits is the rent that the tenant gets, but for rounding.
+  claim if succeeds
+      and clause.basis is :new_rent(_)
+      and clause.floor is none
+      and clause.cap is none {
+    result.exact_rent.equals(result.asked.top(), result.asked.bottom())
   }
 
   var evaluation = Evaluation(occasion, figures, definitions)
@@ -71,6 +125,14 @@ pub fn hold(
   collar = Collar { floor, cap, carries_excess: clause.carries_excess }
   outcome = collar.apply(change, brought)
   exact_rent = occasion.rent.times(whole(1).plus(outcome.applied))
+  prove if clause.basis is :new_rent(_) and outcome.applied == change {
+    exact_rent.equals(asked.top(), asked.bottom())
+  } by {
+    if asked.over(occasion.rent) is some(ratio) {
+      change_leads_back(occasion.rent, asked, ratio, change, whole(1).plus(change), exact_rent)
+    }
+  }
+
   rent = clause.rounding.apply(exact_rent)
   if not rent.is_positive() {
     fail evaluation.rejection(
@@ -95,4 +157,34 @@ pub fn hold(
 
 fn limit(edit evaluation: Evaluation, formula: Formula?) -> Fraction? {
   evaluation.number((try formula).expr)
+}
+
+// Changing `before` by `asked / before - 1` gives `asked`.
+proof fn change_leads_back(
+  before: Fraction,
+  asked: Fraction,
+  ratio: Fraction,
+  change: Fraction,
+  factor: Fraction,
+  changed: Fraction,
+) {
+  require before.top() != 0,
+    ratio.equals(asked.top() * before.bottom(), asked.bottom() * before.top())
+  require ratio.equals(change.top() + change.bottom(), change.bottom())
+  require factor.equals(change.top() + change.bottom(), change.bottom())
+  require changed.equals(before.top() * factor.top(), before.bottom() * factor.bottom())
+  claim changed.equals(asked.top(), asked.bottom())
+
+  prove factor.equals(ratio.top(), ratio.bottom())
+  prove factor.equals(asked.top() * before.bottom(), asked.bottom() * before.top())
+
+  fraction.product_is_exact(
+    changed,
+    before,
+    before.top(),
+    before.bottom(),
+    factor,
+    asked.top() * before.bottom(),
+    asked.bottom() * before.top(),
+  )
 }
