@@ -17,37 +17,47 @@ pub fn Collar.is_crossed(self) -> Bool {
   @floor is some(floor) and @cap is some(cap) and floor.is_above(cap)
 }
 
+// The rule: the floor, then the cap, then as much of the `brought` excess as fits under the cap.
+pub spec fn Collar.gives(self, change: Fraction, brought: Fraction, outcome: Outcome) -> Bool {
+  Outcome { floored, applied, banked, used, carried } = outcome
+  raised = if @floor is some(floor) and not at_most(floor, change) { floor } else { change }
+  is_capped = if @cap is some(cap) and not at_most(floored, cap) {
+    applied == cap and used.top() == 0 and (not @carries_excess or is_sum(floored, banked, cap))
+  } else {
+    is_sum(applied, floored, used)
+      and banked.top() == 0
+      and (@cap is not some(cap) or at_most(applied, cap))
+  }
+
+  // What's used leaves the balance, what's banked joins it, and nothing else changes it.
+  is_balanced = used.top() >= 0
+    and carried.top() >= 0
+    and ((banked.top() == 0 and is_sum(brought, carried, used))
+      or (used.top() == 0 and is_sum(carried, brought, banked)))
+
+  // Excess is never held back while there's room for it, and moves only under a cap that carries.
+  moves_rightly = if @carries_excess and @cap is some(cap) {
+    carried.top() == 0 or at_most(cap, applied)
+  } else {
+    used.top() == 0 and banked.top() == 0
+  }
+
+  floored == raised and is_capped and is_balanced and moves_rightly
+}
+
 // `brought` is the excess that earlier reviews have left.
 pub fn Collar.apply(self, change: Fraction, brought: Fraction) -> Outcome {
   require not @is_crossed(), not whole(0).is_above(brought)
 
-  // The rule.
-  claim result.floored
-    == if @floor is some(floor) and not at_most(floor, change) { floor } else { change }
-  claim if @cap is some(cap) and not at_most(result.floored, cap) {
-    result.applied == cap
-      and if @carries_excess { is_sum(result.floored, result.banked, cap) } else { true }
-  } else {
-    is_sum(result.applied, result.floored, result.used) and result.banked.top() == 0
-  }
+  claim @gives(change, brought, result)
 
   // The tenant never pays above the cap, and the landlord never gets less than the floor.
   claim if @cap is some(cap) { at_most(result.applied, cap) }
   claim if @floor is some(floor) { at_most(floor, result.applied) }
 
   // Excess is used only if it's there, and only where there's room under a cap.
-  claim result.used.top() >= 0 and at_most(result.used, brought) and result.carried.top() >= 0
+  claim at_most(result.used, brought)
   claim if result.used.top() > 0 { @cap is some(cap) and not at_most(cap, result.floored) }
-  claim if not @carries_excess { result.used.top() == 0 and result.banked.top() == 0 }
-
-  // What's used leaves the balance, what's banked joins it, and nothing else changes it.
-  claim (result.banked.top() == 0 and is_sum(brought, result.carried, result.used))
-    or (result.used.top() == 0 and is_sum(result.carried, brought, result.banked))
-
-  // Excess is never held back while there's room for it.
-  claim if @carries_excess and @cap is some(cap) {
-    result.carried.top() == 0 or at_most(cap, result.applied)
-  }
 
   floored = if @floor is some(floor) and floor.is_above(change) { floor } else { change }
   plain = Outcome { floored, applied: floored, banked: whole(0), used: whole(0), carried: brought }

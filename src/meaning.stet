@@ -43,10 +43,7 @@ pub spec fn Setting.value(self, expr: Expr) -> Value? {
       if holds { @value(if_true) } else { @value(if_false) }
     }
     :extreme(extreme, first, rest) => @most(extreme, first, rest, expr.depth)
-    :growth(earlier, later) => {
-      ratio = try applied(:over, try @value(later), try @value(earlier))
-      applied(:minus, ratio, :number(whole(1)))
-    }
+    :growth(earlier, later) => growth(try @value(earlier), try @value(later))
     :rounded(inner, rounding) => {
       some(:number(exact)) = @value(inner) else return none
       Value.number(try rounded(exact, rounding))
@@ -165,6 +162,10 @@ pub spec fn applied(operator: Operator, left: Value, right: Value) -> Value? {
     (:at_least, _, _) => Value.truth(not is_less(left, right))
     else => none
   }
+}
+
+pub spec fn growth(earlier: Value, later: Value) -> Value? {
+  applied(:minus, try applied(:over, later, earlier), :number(whole(1)))
 }
 
 pub spec fn is_less(left: Value, right: Value) -> Bool {

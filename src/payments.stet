@@ -74,7 +74,7 @@ spec fn Terms.is_cost(self, cost: Fraction, rent: Fraction, days: Period, period
 spec fn Terms.has_right_amount(self, payment: Payment) -> Bool {
   any cost: Fraction {
     @is_cost(cost, payment.rent, payment.days, payment.period)
-      and payment.amount == @rounding.apply(cost)
+      and @rounding.rounds(cost, payment.amount)
   }
 }
 

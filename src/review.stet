@@ -25,9 +25,13 @@ pub type Review {
 
 // Whether the rent follows from the review's own numbers, by its collar and its rounding.
 spec fn Review.adds_up(self) -> Bool {
-  @outcome == @collar.apply(@change, @brought)
-    and @exact_rent == @occasion.rent.times(whole(1).plus(@outcome.applied))
-    and @rent == @rounding.apply(@exact_rent)
+  applied = @outcome.applied
+  @collar.gives(@change, @brought, @outcome)
+    and @exact_rent.equals(
+      @occasion.rent.top() * (applied.bottom() + applied.top()),
+      @occasion.rent.bottom() * applied.bottom(),
+    )
+    and @rounding.rounds(@exact_rent, @rent)
 }
 
 // Whether the review's numbers are the ones that this clause calls for, and its rent follows from
@@ -53,11 +57,11 @@ spec fn number_of(formula: Formula, setting: Setting) -> Fraction? {
 
 // The change that the clause asks for. Carried excess is no part of it.
 spec fn change_of(clause: Clause, setting: Setting) -> Fraction? {
-  match clause.basis {
-    :change(formula) => number_of(formula, setting)
-    :new_rent(formula) =>
-      (try (try number_of(formula, setting)).over(setting.occasion.rent)).minus(whole(1))
-  }
+  asked = try number_of(clause.basis.formula(), setting)
+  if clause.basis is :change(_) { return asked }
+  some(:number(change)) =
+    meaning.growth(:number(setting.occasion.rent), :number(asked)) else return none
+  change
 }
 
 // Is none if a limit can't be worked out, or if the floor is above the cap.
@@ -94,8 +98,8 @@ pub fn hold(
   claim if fails
       and change_of(clause, setting) is some(change)
       and collar_of(clause, setting) is some(collar) {
-    factor = whole(1).plus(collar.apply(change, brought).applied)
-    not clause.rounding.apply(occasion.rent.times(factor)).is_positive()
+    not clause.rounding.apply(changed(occasion.rent, collar.apply(change, brought).applied))
+      .is_positive()
   }
 
   // A `new rent` that has no limits is the rent that the tenant gets, but for rounding.
@@ -113,6 +117,9 @@ pub fn hold(
     :new_rent(_) => (asked.over(occasion.rent) else panic("a rent is above zero")).minus(whole(1))
   }
 
+  // These two steps keep the proof quick.
+  prove change_of(clause, setting) == change
+
   floor = limit(edit evaluation, clause.floor)
   cap = limit(edit evaluation, clause.cap)
   if floor is some(low) and cap is some(high) and low.is_above(high) {
@@ -123,8 +130,9 @@ pub fn hold(
   }
 
   collar = Collar { floor, cap, carries_excess: clause.carries_excess }
+  prove collar_of(clause, setting) == collar
   outcome = collar.apply(change, brought)
-  exact_rent = occasion.rent.times(whole(1).plus(outcome.applied))
+  exact_rent = changed(occasion.rent, outcome.applied)
   prove if clause.basis is :new_rent(_) and outcome.applied == change {
     exact_rent.equals(asked.top(), asked.bottom())
   } by {
@@ -153,6 +161,15 @@ pub fn hold(
     rounding: clause.rounding,
     rent,
   }
+}
+
+fn changed(rent: Fraction, change: Fraction) -> Fraction {
+  claim result.equals(
+    rent.top() * (change.bottom() + change.top()),
+    rent.bottom() * change.bottom(),
+  )
+
+  rent.times(whole(1).plus(change))
 }
 
 fn limit(edit evaluation: Evaluation, formula: Formula?) -> Fraction? {

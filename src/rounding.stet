@@ -14,7 +14,7 @@ pub table Mode | words: Str  | round: Round {
 pub data Rounding { step: Fraction, mode: Mode } where step.is_positive()
 
 // Whether `rounded` is this many steps, and that's the count which the mode picks for `exact`.
-pub spec fn Rounding.gives(self, exact: Fraction, steps: Int, rounded: Fraction) -> Bool {
+spec fn Rounding.gives(self, exact: Fraction, steps: Int, rounded: Fraction) -> Bool {
   rounded.equals(steps * @step.top(), @step.bottom())
     and big.is_rounded_quotient(
       steps,
@@ -24,11 +24,18 @@ pub spec fn Rounding.gives(self, exact: Fraction, steps: Int, rounded: Fraction)
     )
 }
 
+pub spec fn Rounding.rounds(self, exact: Fraction, rounded: Fraction) -> Bool {
+  any steps: Fraction { @gives(exact, steps.top(), rounded) }
+}
+
 pub fn Rounding.apply(self, exact: Fraction) -> Fraction {
-  claim @gives(exact, exact.in_steps(@step, @mode.round).top(), result)
+  claim @rounds(exact, result)
   claim if exact.top() >= 0 { result.top() >= 0 }
 
-  exact.in_steps(@step, @mode.round).times(@step)
+  steps = exact.in_steps(@step, @mode.round)
+  rounded = steps.times(@step)
+  prove @gives(exact, steps.top(), rounded)
+  rounded
 }
 
 pub fn Rounding.text(self) -> Text { "to {@step.text()} {@mode.words}" }

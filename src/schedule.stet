@@ -4,7 +4,7 @@ import ./calendar { Period }
 import ./evaluation { Occasion, has_no_late_figure }
 import ./figures { Figures }
 import ./fraction { Fraction, whole }
-import ./lease { Lease, PlannedReview }
+import ./lease { Lease }
 import ./particulars { Particulars }
 import ./payments { Payment, Stretch, covers }
 import ./review { Review }
@@ -18,8 +18,10 @@ pub fn build(lease: Lease, figures: Figures, until: Date? = none) -> Schedule {
   require if until is some(day) { lease.particulars.term.start <= day }
 
   claim if succeeds {
-    is_chain(result.reviews, lease.particulars.rent) and use_no_late_figure(result.reviews)
+    follow_the_lease(result.reviews, lease, figures) and use_no_late_figure(result.reviews)
   }
+
+  claim if fails { review.hold failed _ }
 
   claim if succeeds {
     covers(result.payments, lease.particulars.term.start, result.end)
@@ -41,17 +43,36 @@ pub fn build(lease: Lease, figures: Figures, until: Date? = none) -> Schedule {
     end = calendar.earlier(end, lease.particulars.payable.calendar.period_around(day).end)
   }
 
-  reviews = hold_reviews(lease, lease.reviews[..review_count], figures)
+  reviews = hold_reviews(lease, review_count, figures)
   Schedule { payments: bill(lease.particulars, reviews, end), reviews, end }
 }
 
-// Whether each review starts from the rent and the excess that the one before it left. That's what
-// keeps excess from being used twice.
-spec fn is_chain(reviews: [Review], first_rent: Fraction) -> Bool {
-  first = reviews.first() else return true
-  first.occasion.rent == first_rent and first.brought.top() == 0 and every at in 1..reviews.size {
-    reviews[at].occasion.rent == reviews[at - 1].rent
-      and reviews[at].brought == reviews[at - 1].outcome.carried
+// Whether these are the lease's first reviews, each held on its own date and by its own clause.
+spec fn follow_the_lease(reviews: [Review], lease: Lease, figures: Figures) -> Bool {
+  reviews.size <= lease.reviews.size
+    and is_chain(reviews, lease.particulars)
+    and every at, held in reviews {
+      held.occasion.date == lease.reviews[at].date
+        and held.follows(lease.clauses[lease.reviews[at].clause], figures, lease.definitions)
+    }
+}
+
+// Whether each review starts from the rent, the excess and the date that the one before it left.
+// That's what keeps excess from being used twice.
+spec fn is_chain(reviews: [Review], start: Particulars) -> Bool {
+  every at, held in reviews {
+    held.occasion.number == at + 1
+      and held.occasion.start_date == start.term.start
+      and held.occasion.start_rent == start.rent
+      and if at == 0 {
+        held.occasion.rent == start.rent
+          and held.brought.top() == 0
+          and held.occasion.previous_date == start.term.start
+      } else {
+        held.occasion.rent == reviews[at - 1].rent
+          and held.brought == reviews[at - 1].outcome.carried
+          and held.occasion.previous_date == reviews[at - 1].occasion.date
+      }
   }
 }
 
@@ -59,19 +80,15 @@ spec fn use_no_late_figure(reviews: [Review]) -> Bool {
   every held in reviews { has_no_late_figure(held.notes, held.occasion.date) }
 }
 
-fn hold_reviews(lease: Lease, plan: [PlannedReview], figures: Figures) -> List<Review> {
+// Holds the lease's first `count` reviews.
+fn hold_reviews(lease: Lease, count: Size, figures: Figures) -> List<Review> {
   claim if succeeds {
-    is_chain(result, lease.particulars.rent) and use_no_late_figure(result)
-  }
-
-  claim if succeeds {
-    result.size == plan.size
-      and every at in 0..result.size { result[at].occasion.date == plan[at].date }
+    result.size == count and follow_the_lease(result, lease, figures) and use_no_late_figure(result)
   }
 
   start = lease.particulars
   var reviews = List<Review>()
-  for planned in plan {
+  for planned in lease.reviews[..count] {
     previous: read Review? = reviews.last()
     occasion = Occasion {
       number: reviews.size + 1,
