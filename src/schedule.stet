@@ -25,15 +25,30 @@ pub fn build(lease: Lease, figures: Figures, until: Date? = none) -> Schedule {
 
   claim if succeeds {
     covers(result.payments, lease.particulars.term.start, result.end)
-      and every payment in result.payments {
-        any count in 0..=result.reviews.size {
-          follows_reviews(payment, lease.particulars.rent, result.reviews, count)
-        }
-      }
+      and every payment in result.payments { is_right(payment, lease, result.reviews) }
   }
 
-  claim if succeeds and until is none {
-    result.end == lease.particulars.term.end and result.reviews.size == lease.reviews.size
+  // No payment runs past a review, and none is for days after a review that wasn't held.
+  claim if succeeds {
+    every payment in result.payments {
+      every at, planned in lease.reviews {
+        payment.days.end <= planned.date
+          or (planned.date <= payment.days.start and at < result.reviews.size)
+      }
+    }
+  }
+
+  // `until` leaves out the reviews and payments that begin after it, and nothing else.
+  claim if succeeds {
+    if until is some(day) and day < lease.particulars.term.end {
+      day < result.end <= lease.particulars.term.end
+        and (every payment in result.payments { payment.days.start <= day })
+        and every at, planned in lease.reviews {
+          (at < result.reviews.size) == (planned.date <= day)
+        }
+    } else {
+      result.end == lease.particulars.term.end and result.reviews.size == lease.reviews.size
+    }
   }
 
   var end = lease.particulars.term.end, review_count = lease.reviews.size
@@ -44,7 +59,7 @@ pub fn build(lease: Lease, figures: Figures, until: Date? = none) -> Schedule {
   }
 
   reviews = hold_reviews(lease, review_count, figures)
-  Schedule { payments: bill(lease.particulars, reviews, end), reviews, end }
+  Schedule { payments: bill(lease, reviews, end), reviews, end }
 }
 
 // Whether these are the lease's first reviews, each held on its own date and by its own clause.
@@ -108,33 +123,46 @@ fn hold_reviews(lease: Lease, count: Size, figures: Figures) -> List<Review> {
   reviews
 }
 
-// Whether the payment's days all lie between the first `count` reviews and the rest, and its rent
-// is the one that those reviews left.
-spec fn follows_reviews(
-  payment: Payment,
-  first_rent: Fraction,
-  reviews: [Review],
-  count: Int,
-) -> Bool {
+// Whether the payment is at the rent in force on its days, with the right amount and due date.
+spec fn is_right(payment: Payment, lease: Lease, reviews: [Review]) -> Bool {
+  lease.particulars.payable.charges(payment, lease.particulars.term)
+    and any count in 0..=reviews.size { follows_reviews(payment, lease, reviews, count) }
+}
+
+// Whether the payment's days all lie between the lease's first `count` reviews and the rest, held
+// or not, and its rent is the one that those reviews left. It stops short of its period's end only
+// for the next review or the end of the term.
+spec fn follows_reviews(payment: Payment, lease: Lease, reviews: [Review], count: Int) -> Bool {
   require 0 <= count <= reviews.size
 
-  (count == reviews.size or payment.days.end <= reviews[count].occasion.date)
+  next = next_change(lease, count)
+  payment.days.end <= next
+    and (payment.days.end == next or payment.days.end == payment.period.end)
     and if count == 0 {
-      payment.rent == first_rent
+      payment.rent == lease.particulars.rent
     } else {
       reviews[count - 1].occasion.date <= payment.days.start
         and payment.rent == reviews[count - 1].rent
     }
 }
 
+// The day after the last on which the rent that `count` reviews leave is in force.
+spec fn next_change(lease: Lease, count: Int) -> Date {
+  if lease.reviews.get(count) is some(next) { next.date } else { lease.particulars.term.end }
+}
+
 // A review always starts a new payment, even if it leaves the rent as it was. So no payment depends
 // on a review that comes after its first day.
-fn bill(start: Particulars, reviews: [Review], end: Date) -> List<Payment> {
-  claim covers(result, start.term.start, end)
-  claim every payment in result {
-    any count in 0..=reviews.size { follows_reviews(payment, start.rent, reviews, count) }
-  }
+fn bill(lease: Lease, reviews: [Review], end: Date) -> List<Payment> {
+  proved require every at, held in reviews { held.occasion.date == next_change(lease, at) }
+  proved require end == next_change(lease, reviews.size)
+    or (end < next_change(lease, reviews.size)
+      and lease.particulars.payable.calendar.is_payment_day(end))
 
+  claim covers(result, lease.particulars.term.start, end)
+  claim every payment in result { is_right(payment, lease, reviews) }
+
+  start = lease.particulars
   var payments = List<Payment>(), since = start.term.start, rent = start.rent
   for done, held in reviews {
     invariant covers(payments, start.term.start, since)
@@ -144,9 +172,7 @@ fn bill(start: Particulars, reviews: [Review], end: Date) -> List<Payment> {
       rent == reviews[done - 1].rent and since == reviews[done - 1].occasion.date
     }
 
-    invariant every payment in payments {
-      any count in 0..=reviews.size { follows_reviews(payment, start.rent, reviews, count) }
-    }
+    invariant every payment in payments { is_right(payment, lease, reviews) }
 
     days = Period { start: since, end: held.occasion.date }
     payments.append(start.payable.bill(Stretch { days, rent }, start.term))
