@@ -2,6 +2,7 @@
 import time { Date }
 import ./calendar { Period }
 import ./evaluation { Occasion, has_no_late_figure }
+import ./excess { balance, held_back, keep_all_excess, lead }
 import ./figures { Figures }
 import ./fraction { Fraction, whole }
 import ./lease { Lease }
@@ -19,6 +20,13 @@ pub fn build(lease: Lease, figures: Figures, until: Date? = none) -> Schedule {
 
   claim if succeeds {
     follow_the_lease(result.reviews, lease, figures) and use_no_late_figure(result.reviews)
+  }
+
+  // Over the lease, the tenant is never charged more points of increase than the clauses asked for.
+  // Where every cap carries its excess, each point that the landlord didn't get is still owed.
+  claim if succeeds { held_back(result.reviews).top >= 0 }
+  claim if succeeds and keep_all_excess(result.reviews) {
+    lead(held_back(result.reviews), balance(result.reviews)) == 0
   }
 
   claim if fails { review.hold failed _ }
@@ -59,6 +67,7 @@ pub fn build(lease: Lease, figures: Figures, until: Date? = none) -> Schedule {
   }
 
   reviews = hold_reviews(lease, review_count, figures)
+  proof excess.balance_was_held_back(reviews)
   Schedule { payments: bill(lease, reviews, end), reviews, end }
 }
 
