@@ -47,6 +47,11 @@ fn interpret(source: Str, supplied: Figures, options: Options) -> Text {
 }
 
 fn run(options: Options) {
+  // Nothing is printed until the whole schedule has been built, so a rejected lease prints none of
+  // it.
+  claim before io.with_stdout(_) { schedule.build returned _ }
+  claim never uses Console except [io.with_stdout]
+
   source = read_text(options.lease)
   supplied = if options.figures is some(file) { read_figures(file) } else { Figures.empty() }
   output = interpret(source, supplied, options) catch Problem(problem) {
