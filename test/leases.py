@@ -1,0 +1,140 @@
+"""Draws a random lease and its figures. It keeps what they mean, beside their text."""
+import calendar
+from datetime import date
+from types import SimpleNamespace
+
+from formulas import INDEXES, Drawer, literal
+from values import DAY, MODES, add_months
+
+MONTHS_IN = {"monthly": 1, "quarterly": 3, "half yearly": 6, "yearly": 12}
+
+
+def random_lease(rng):
+    start = date(2019, 1, 1) + rng.randrange(800) * DAY
+    lease = SimpleNamespace(
+        title=rng.choice([None, "Unit #4"]),
+        start=start,
+        last=start + rng.randrange(1, 2500) * DAY,
+        rent=f"{rng.randrange(50_000, 9_000_000) / 100:.2f}",
+        unit=rng.choice(["year", "month"]),
+        frequency=rng.choice(list(MONTHS_IN)),
+        timing=rng.choice(["advance", "arrears"]),
+        rounding=(rng.choice(["0.01", "0.05", "1"]), rng.choice(list(MODES))),
+        reviews={},
+    )
+    lease.payment_days, days_text = random_payment_days(rng, lease)
+    lines = [
+        f'lease "{lease.title}"' if lease.title else "",
+        f"term {lease.start} to {lease.last}",
+        f"rent {lease.rent} per {lease.unit}",
+        f"payable {lease.frequency} in {lease.timing} {days_text}",
+        "round payments to %s %s" % lease.rounding,
+    ]
+    shared = Drawer(rng, lease, [])
+    for number in range(rng.choice([1, 1, 2, 3, 4])):
+        lines += [shared.define(f"shared_{number}_{n}") for n in range(rng.randrange(3))]
+        lines += add_clause(rng, lease, number, Drawer(rng, lease, shared.names))
+
+    lease.text = "".join(line + rng.choice(["\n", "\n  ", "\r\n", " ", " # cap 1%\n"]) for line in lines)
+    lease.figures = random_figures(rng, min(lease.reviews).day)
+
+    # A stop on a review's date, or the day before it, is the likeliest to go wrong.
+    near_review = rng.choice(list(lease.reviews)) - rng.randrange(2) * DAY
+    lease.until = rng.choice([None, None, near_review, start + rng.randrange(2000) * DAY])
+    return lease
+
+
+def random_payment_days(rng, lease):
+    """Returns the day that each month has, if a period begins in it, and the words that say so."""
+    step = MONTHS_IN[lease.frequency]
+    if rng.random() < 0.3:
+        months = rng.sample(range(1, 13), 12 // step)
+        days = {month: min(rng.choice([1, 24, 25, 29, 31]), calendar.monthrange(2000, month)[1]) for month in months}
+        return days, "on " + ", ".join(f"{day} {calendar.month_name[month]}" for month, day in days.items())
+
+    named = rng.choice([None, lease.start, date(2000, 1, 31), date(2000, 3, 1), date(2000, 2, 29)])
+    first = named or lease.start
+    days = {month: first.day for month in range(1, 13) if (month - first.month) % step == 0}
+    return days, f"from {named.day} {named:%B}" if named else ""
+
+
+def random_dates(rng, lease):
+    def any_day(limit):
+        return min(lease.last, lease.start + rng.randrange(1, limit) * DAY)
+
+    if rng.random() < 0.3:
+        dates = list(dict.fromkeys(any_day(2000) for _ in range(rng.randrange(1, 4))))
+        return dates, "on " + ", ".join(map(str, dates))
+
+    words, step = rng.choice([("month", 1), ("1 months", 1), ("6 months", 6), ("year", 12), ("12 months", 12), ("2 years", 24)])
+    first = any_day(400)
+    last = rng.choice([None, None, max(first, any_day(2000))])
+    dates = [add_months(first, n * step) for n in range(100)]
+    return [day for day in dates if day <= (last or lease.last)], f"every {words} from {first}" + (f" to {last}" if last else "")
+
+
+def add_clause(rng, lease, number, drawer):
+    """Puts a clause's reviews in the lease, and returns its lines."""
+    dates, dates_text = random_dates(rng, lease)
+    if any(day in lease.reviews for day in dates):
+        return []
+
+    def limit(*choices):
+        text = rng.choice([None, *choices])
+        return text and (drawer.draw("percentage", 1) if rng.random() < 0.15 else literal(text))
+
+    # Every clause uses the same names, for values of its own.
+    names = [drawer.define(name) for name in ["first", "second"][:rng.randrange(3)]]
+    basis = rng.choice(["change", "change", "change", "new rent"])
+    if basis == "new rent":
+        formula = drawer.draw("money", 3)
+    elif rng.random() < 0.02:
+        formula = literal("-100%")
+    else:
+        formula = drawer.inflation() if rng.random() < 0.4 else drawer.draw("percentage", 3)
+    clause = SimpleNamespace(
+        title=rng.choice([None, f"Clause {number}"]),
+        basis=basis,
+        formula=formula,
+        floor=limit("-1%", "0%", "1%"),
+        cap=limit("1%", "2.5%", "4%"),
+        rounding=(rng.choice(["0.01", "1", "25"]), rng.choice(list(MODES))),
+    )
+    clause.carries = basis == "change" and clause.cap is not None and rng.random() < 0.7
+    lease.reviews.update({day: clause for day in dates})
+
+    statements = [
+        f"{basis} {formula.text}",
+        f"floor {clause.floor.text}" if clause.floor else "",
+        f"cap {clause.cap.text}" if clause.cap else "",
+        "carry excess forward" if clause.carries else "",
+        "round rent to %s %s" % clause.rounding,
+    ]
+    rng.shuffle(statements)
+    title = f'"{clause.title}" ' if clause.title else ""
+    clause.opening = f"review {title}{dates_text}"
+    return [clause.opening, *names, *statements, "end"]
+
+
+def random_figures(rng, review_day):
+    figures = {}
+    for index in INDEXES:
+        level = 1000
+        for count in range(130):
+            month = add_months(date(2018, 1, 1), count)
+            level += rng.randrange(-14, 22)
+            # With a lag of two months, a figure is often only just in time, and sometimes a day late.
+            lateness = rng.choices([-20, -1, 0, 1], weights=[4, 4, 4, 1])[0]
+            published = add_months(month, 2) + (review_day - 1 + lateness) * DAY
+            if rng.random() < 0.999:
+                figures[index, month] = (f"{level / 10:.1f}", published)
+    return figures
+
+
+def write_files(lease):
+    with open("lease", "w", newline="") as out:
+        out.write(lease.text)
+    with open("figures", "w") as out:
+        out.write("index,month,value,published\n")
+        for (index, month), (value, published) in lease.figures.items():
+            out.write(f"{index},{month:%Y-%m},{value},{published}\n")
