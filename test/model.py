@@ -6,19 +6,20 @@ import re
 import subprocess
 from collections import Counter
 from fractions import Fraction
-from itertools import groupby
+from itertools import groupby, zip_longest
 from types import SimpleNamespace
 
+import working
 from formulas import Rejected
 from leases import MONTHS_IN, random_lease, write_files
-from values import DAY, day_in, money_text, percent_text, rounded
+from values import DAY, day_in, money_text, number_text, percent_text, rounded
 
 # How many times the model has met each case that it's meant to try.
 seen = Counter()
 
 
 class Review:
-    """What a formula can ask about one review."""
+    """What a formula can ask about one review, and the notes that its working should begin with."""
 
     def __init__(self, lease, day, earlier):
         self.figures, self.clause = lease.figures, lease.reviews[day]
@@ -29,6 +30,7 @@ class Review:
         self.brought = earlier[-1].carried if earlier else Fraction(0)
         self.review_month, self.previous_month, self.start_month = (
             each.replace(day=1) for each in [day, self.previous_date, lease.start])
+        self.notes = []
 
     def figure(self, index, month, text):
         needs = f"needs {index} for {month:%Y-%m}"
@@ -39,14 +41,24 @@ class Review:
             seen["a figure is a day late"] += published == self.review_date + DAY
             raise Rejected(f"{needs}, which wasn't published until {published}", text)
         seen["published on the day"] += published == self.review_date
+        note = ["Figure", f"{index} for {month:%Y-%m} = {number_text(Fraction(value))}, published {published}"]
+        if note not in self.notes:
+            self.notes.append(note)
         return Fraction(value)
 
     def named(self, name):
-        return name.formula.value(self)
+        # The model works a name out each time, but its steps are shown only the first time.
+        earlier_notes = list(self.notes)
+        value = name.formula.value(self)
+        note = ["Value", f"{name.name} = {working.equation(name.formula, name.kind, value)}"]
+        seen["a name is used again"] += note in earlier_notes
+        self.notes = earlier_notes if note in earlier_notes else self.notes + [note]
+        return value
 
     def condition(self, formula):
         holds = formula.value(self)
         seen[f"a condition is {holds}"] += 1
+        self.notes.append(["Condition", f"{formula.text}: {'yes' if holds else 'no'}"])
         return holds
 
     def hold(self):
@@ -110,7 +122,7 @@ def payment(lease, boundaries, first, days, rent):
     return SimpleNamespace(
         due=first if lease.timing == "advance" else min(period_end - DAY, lease.last),
         first=first, last=first + (days - 1) * DAY, days=days, period_days=period_days, rent=rent,
-        amount=rounded(instalment * days / period_days, lease.rounding))
+        instalment=instalment, amount=rounded(instalment * days / period_days, lease.rounding))
 
 
 def run(lease, *options):
@@ -129,12 +141,13 @@ def check_rejection(lease, result, reason, place):
 
 def check(lease):
     write_files(lease)
-    as_csv = run(lease, "--csv")
+    as_csv, as_text = run(lease, "--csv"), run(lease)
     try:
-        _, payments = model(lease)
+        reviews, payments = model(lease)
     except Rejected as rejected:
         seen["rejected"] += 1
         check_rejection(lease, as_csv, *rejected.args)
+        check_rejection(lease, as_text, *rejected.args)
         return
 
     seen["accepted"] += 1
@@ -143,6 +156,11 @@ def check(lease):
     rows = [row[:3] + [Fraction(cell) for cell in row[3:]] for row in cells]
     expected = [[f"{p.due}", f"{p.first}", f"{p.last}", p.days, p.period_days, p.rent, p.amount] for p in payments]
     assert rows == expected, (rows, expected)
+
+    assert (as_text.returncode, as_text.stderr) == (0, ""), as_text
+    lines = [re.split("  +", line.strip()) for line in as_text.stdout.splitlines()]
+    for line, expected_line in zip_longest(lines, working.report(lease, reviews, payments)):
+        assert line == expected_line, (line, expected_line)
 
 
 for seed in range(1600):
@@ -157,5 +175,5 @@ assert seen["accepted"] >= 1000, seen
 assert all(seen[case] >= 20 for case in [
     "rejected", "a figure is a day late", "published on the day", "limits cross", "no rent is left",
     "change", "new rent", "excess used", "excess passed over", "a condition is True", "a condition is False",
-    "several clauses", "uneven payment days", "stopped by a review",
+    "several clauses", "uneven payment days", "stopped by a review", "a name is used again",
 ]), seen
