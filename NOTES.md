@@ -37,4 +37,6 @@ LANGUAGE.md gives the language's rules. Besides those:
 - A missing figure rejects the lease. No other month's figure is used in its place.
 - The term must be within the years 1 to 9998, a number may have 5,000 digits, and a formula may be
   200 steps deep, counting the named values that it uses.
+- A comment ends at LF or CR LF. One that has more text after another kind of line break, such as a
+  lone CR, rejects the lease, since that text would look as if it counted.
 - Only the first mistake is reported.

@@ -26,10 +26,13 @@ const symbols: List<Text> = [
   "<=", ">=", "<>", "<", ">", "=", "+", "-", "*", "/", "(", ")", "[", "]", ",",
 ]
 
+// An editor may start a new line at any of these, but only LF ends a comment.
+const unusual_breaks: List<Text> = ["\r", "\u{b}", "\u{c}", "\u{85}", "\u{2028}", "\u{2029}"]
+
 // The last token is always the end of the file.
 pub fn split(source: Str) -> List<Token> {
   var input = scan.new(source, scan.Comments { line: "#" }), tokens = List<Token>()
-  while input.skip_to_token() is some(first) {
+  while skip_to_token(edit input) is some(first) {
     at = input.offset()
     meaning = read_token(edit input, first)
     tokens.push(Token { at, text: input.text_since(at), meaning })
@@ -37,6 +40,31 @@ pub fn split(source: Str) -> List<Token> {
 
   tokens.push(Token { at: source.trim_end().size, text: "", meaning: :end_of_file })
   tokens
+}
+
+// Skips spaces and comments, and returns the next token's first byte.
+fn skip_to_token(edit input: Scanner) -> u8? {
+  var at = input.offset()
+  first = input.skip_to_token()
+  for line in input.text_since(at).split('\n') {
+    if line.find('#') is some(start) { check_comment(line[start..], at + start) }
+    at += line.size + 1
+  }
+
+  first
+}
+
+// Otherwise a cap or a whole clause could be on the screen, and yet be left out of the schedule.
+fn check_comment(comment: Str, at: Size) {
+  for line_break in unusual_breaks {
+    (shown, hidden) = comment.cut_text(line_break)
+    if hidden is some(rest) and not rest.is_blank() {
+      fail Problem(
+        at + shown.size,
+        "this comment ends with an unusual line break, which would hide what follows; save the file with LF or CR LF",
+      )
+    }
+  }
 }
 
 fn read_token(edit input: Scanner, first: u8) -> Meaning {

@@ -38,3 +38,11 @@ test "a bad token is refused where it stands" {
   expect refusal("\"a\nb\"") == "1:1: this quote isn't closed on its line"
   expect refusal("\"a\u{1b}\"") == "1:1: a name in quotes can't hold a control character"
 }
+
+test "a comment can't hide what an editor shows on the next line" {
+  line_break = each("\r", "\u{b}", "\u{c}", "\u{85}", "\u{2028}", "\u{2029}")
+  expect refusal("change 9%\n  # agreed{line_break}cap 5%{each("", "\nend")}")
+    == "2:11: this comment ends with an unusual line break, which would hide what follows; save the file with LF or CR LF"
+
+  expect meanings("# one\r\n\r1 # two{line_break} \n2\r3 # three{line_break}").size == 3
+}
