@@ -38,3 +38,21 @@ test "a bad row is refused with its line" {
     == "3: RPI for 2024-01 is given twice; keep the one that the lease calls for"
   expect refusal("{header}RPI,2024-01,1").starts_with("2: ")
 }
+
+test "an index's name must match exactly" {
+  figures = read("{header}RPI,2024-01,378,2024-02-14")
+  expect figures.for_review(
+    each("rpi", "RP", "RPIX"),
+    month("2024-01"),
+    date("2024-03-01"),
+  ) fails :missing
+}
+
+test "a figure may be published on its month's first day, but no sooner" {
+  expect refusal("{header}RPI,2024-01,1,2024-01-01") == "accepted"
+  expect refusal("{header}RPI,2024-01,1,2023-12-31").ends_with("before that month")
+}
+
+test "a second column of publication dates is refused, so neither is picked" {
+  expect refusal("index,month,value,published, Published\n") == "1: two columns have the same name"
+}

@@ -59,3 +59,53 @@ test "a clause sees the lease's names, but not another clause's" {
   expect planned("{first} review on 2022-01-01 cap own {body}")
     .starts_with("'own' has no value here")
 }
+
+// Gives the lease with a ^ where its error points.
+fn with_error_marked(source: Str) -> Text {
+  _ = parse(source) catch e { return "{source[..e.at]}^{source[e.at..]}" }
+  "accepted"
+}
+
+test "a mistake in the opening lines is pointed to" {
+  (right, wrong) = each(
+    (`"Unit 4"`, "^Unit"),
+    ("term 2020", "^term 2025"),
+    ("term 2020", "^term 0000"),
+    ("2024-12-31", "^2024-12"),
+    ("10,000", "^0"),
+    ("per year", "^per week"),
+    ("yearly", "^weekly"),
+    ("advance", "advance ^on 1 May, 1 June"),
+    ("advance", "advance from ^1 Mai"),
+    ("advance", "advance from ^30 February"),
+    ("half up", "^nearest"),
+  )
+
+  marked = opening.replace(right, wrong)
+  expect with_error_marked(marked.replace("^", "")) == marked
+}
+
+test "a mistake in a clause is pointed to, and only the first" {
+  marked = opening + each(
+    "let ^5 = 1",
+    "let a = 1 let ^a = 2",
+    "let a = ^5[2020-01]",
+    "review ^2021-01-01 {body}",
+    "review every ^week from 2021-01-01 {body}",
+    "review every ^1.5 years from 2021-01-01 {body}",
+    "review every year from 2022-01-01 ^to 2021-01-01 {body}",
+    "review every year from 2022-01-01 to ^2025-01-01 {body}",
+    "review on 2021-01-01, ^2020-01-01 {body}",
+    "review on 2021-01-01 {body} ^review on 2021-01-01 {body}",
+    "^review on 2021-01-01, 2021-01-01 {body}",
+    "^review on 2021-01-01 change 2% end",
+    "review on 2021-01-01 floor 1% ^floor 2% {body}",
+    "review on 2021-01-01 change 2% round rent to 1 up ^round rent to 5 up end",
+    "review on 2021-01-01 cap 1% carry excess forward ^carry excess forward {body}",
+    "review on 2021-01-01 ^carry excess forward {body}",
+    "review on 2021-01-01 floor ^1 cap 2 {body}",
+    "review on 2021-01-01 ^collar 1% {body}",
+  )
+
+  expect with_error_marked(marked.replace("^", "")) == marked
+}

@@ -46,3 +46,8 @@ test "a comment can't hide what an editor shows on the next line" {
 
   expect meanings("# one\r\n\r1 # two{line_break} \n2\r3 # three{line_break}").size == 3
 }
+
+test "a number may have 5,000 digits" {
+  expect refusal("0.{"1".repeat(4999)} {"9".repeat(5000)}") == "accepted"
+  expect refusal("9".repeat(5001)).starts_with("1:1: can't read the number")
+}

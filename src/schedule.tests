@@ -63,3 +63,16 @@ test "a late figure is rejected wherever the clause needs it" {
   expect amounts("review on 2024-01-16 {statements} round rent to 1 up end")
     == "the review on 2024-01-16 needs CPI for 2023-12, which wasn't published until 2024-01-17"
 }
+
+test "a term may begin in the year 1 and end in 9998" {
+  (term, expected) = each(
+    ("0001-01-01 to 0001-01-10", "0001-01-10 10"),
+    ("9998-12-31 to 9998-12-31", "9998-12-31 1"),
+  )
+
+  parsed = lease.parse(
+    "term {term} rent 365 per year payable yearly in arrears from 31 December round payments to 1 up"
+  )
+  expect build(parsed, Figures.empty()).payments.map(paid => "{paid.due} {paid.amount.text()}")
+    == [expected]
+}

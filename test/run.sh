@@ -29,6 +29,11 @@ expect_exit 1 "$PROGRAM" shop.lease late.csv
 expect_text err "the review on 2023-05-01 needs RPI for 2023-03, which wasn't published until 2023-05-02"
 diff /dev/null out
 
+if [ -w /dev/full ]; then
+  expect_exit 3 sh -c '"$PROGRAM" shop.lease figures.csv > /dev/full'
+  expect_text err 'the output is incomplete'
+fi
+
 expect_exit 2 "$PROGRAM" missing
 expect_text err 'no such file or folder'
 
