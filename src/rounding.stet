@@ -11,6 +11,17 @@ pub table Mode | words: Str  | round: Round {
   half_even    | "half even" | :half_even
 }
 
+// This is written out, so that a slip in the table's `round` isn't in the claims too.
+spec fn Mode.meaning(self) -> Round {
+  match self {
+    :up => :up
+    :down => :down
+    :half_up => :half_up
+    :half_down => :half_down
+    :half_even => :half_even
+  }
+}
+
 pub data Rounding { step: Fraction, mode: Mode } where step.is_positive()
 
 // Whether `rounded` is this many steps, and that's the count which the mode picks for `exact`.
@@ -20,7 +31,7 @@ spec fn Rounding.gives(self, exact: Fraction, steps: Int, rounded: Fraction) -> 
       steps,
       exact.top() * @step.bottom(),
       exact.bottom() * @step.top(),
-      @mode.round,
+      @mode.meaning(),
     )
 }
 
