@@ -68,14 +68,12 @@ pub fn Calendar.period_around(self, date: Date) -> Period {
   var start = @days[0].in_year(date.year - 1), end = @days[0].in_year(date.year + 1)
   for year in date.year - 1..date.year + 2 {
     invariant @is_payment_day(start) and @is_payment_day(end)
-    invariant date.year - 1 <= start.year and end.year <= date.year + 1
     invariant every other: Date {
       if other.year < year and start < other < end { not @is_payment_day(other) }
     }
 
     for done, day in @days {
       invariant @is_payment_day(start) and @is_payment_day(end)
-      invariant date.year - 1 <= start.year and end.year <= date.year + 1
       invariant every other: Date {
         if other.year < year and start < other < end { not @is_payment_day(other) }
       }

@@ -78,6 +78,8 @@ pub fn Collar.apply(self, change: Fraction, brought: Fraction) -> Outcome {
   applied = floored.plus(brought)
   proof fraction.sums_keep_order(floored, brought, applied, room, cap)
   proof fraction.sum_is_larger(applied, floored, brought)
+
+  // Excess only adds to the change, so the floor still holds.
   prove if @floor is some(floor) { at_most(floor, applied) } by {
     if @floor is some(floor) { fraction.at_most_is_transitive(floor, floored, applied) }
   }

@@ -100,7 +100,6 @@ fn Evaluation.value(edit self, expr: Expr) -> Value {
     :extreme(extreme, first, rest) => {
       var best = @value(first)
       for done, candidate in rest {
-        invariant identical(@setting(), (old self).setting())
         invariant @setting().most(extreme, first, rest[..done], expr.depth) == best
 
         value = @value(candidate)

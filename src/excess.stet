@@ -60,8 +60,6 @@ pub proof fn balance_was_held_back(reviews: [Review]) {
     balance_was_held_back(earlier)
     before = held_back(earlier)
     brought = total_of(last.brought)
-    prove lead(before, brought) >= 0
-    prove if keep_all_excess(reviews) { lead(before, brought) == 0 }
     one_review(last.collar, last.change, last.brought, last.outcome)
     moving_keeps_order(before, brought, last.outcome.floored, last.outcome.applied)
     order_is_transitive(
@@ -100,16 +98,12 @@ proof fn using_drops_nothing(brought: Fraction, outcome: Outcome) {
   require is_sum(outcome.applied, outcome.floored, outcome.used)
   require is_sum(brought, outcome.carried, outcome.used)
   claim dropped(brought, outcome) == 0
-
-  prove dropped(brought, outcome) * outcome.used.bottom() == 0
 }
 
 proof fn banking_drops_nothing(brought: Fraction, outcome: Outcome) {
   require is_sum(outcome.floored, outcome.banked, outcome.applied)
   require is_sum(outcome.carried, brought, outcome.banked)
   claim dropped(brought, outcome) == 0
-
-  prove dropped(brought, outcome) * outcome.banked.bottom() == 0
 }
 
 proof fn capping_adds_nothing(brought: Fraction, outcome: Outcome) {
@@ -125,9 +119,6 @@ proof fn capping_adds_nothing(brought: Fraction, outcome: Outcome) {
 proof fn moving_keeps_order(a: Total, b: Total, gain: Fraction, loss: Fraction) {
   claim if lead(a, b) >= 0 { lead(moved(a, gain, loss), moved(b, gain, loss)) >= 0 }
   claim if lead(a, b) == 0 { lead(moved(a, gain, loss), moved(b, gain, loss)) == 0 }
-
-  common = gain.bottom() * loss.bottom()
-  prove lead(moved(a, gain, loss), moved(b, gain, loss)) == lead(a, b) * common * common
 }
 
 proof fn order_is_transitive(a: Total, b: Total, c: Total) {

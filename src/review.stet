@@ -117,7 +117,7 @@ pub fn hold(
     :new_rent(_) => (asked.over(occasion.rent) else panic("a rent is above zero")).minus(whole(1))
   }
 
-  // These two steps keep the proof quick.
+  // This step and the one for the collar keep the proof quick.
   prove change_of(clause, setting) == change
 
   floor = limit(edit evaluation, clause.floor)
@@ -130,7 +130,7 @@ pub fn hold(
   }
 
   collar = Collar { floor, cap, carries_excess: clause.carries_excess }
-  prove collar_of(clause, setting) == collar
+  prove collar_of(clause, setting) == collar  // As for the change above.
   outcome = collar.apply(change, brought)
   exact_rent = changed(occasion.rent, outcome.applied)
   prove if clause.basis is :new_rent(_) and outcome.applied == change {
@@ -193,7 +193,6 @@ proof fn change_leads_back(
   claim changed.equals(asked.top(), asked.bottom())
 
   prove factor.equals(ratio.top(), ratio.bottom())
-  prove factor.equals(asked.top() * before.bottom(), asked.bottom() * before.top())
 
   fraction.product_is_exact(
     changed,

@@ -43,10 +43,7 @@ pub fn Rounding.apply(self, exact: Fraction) -> Fraction {
   claim @rounds(exact, result)
   claim if exact.top() >= 0 { result.top() >= 0 }
 
-  steps = exact.in_steps(@step, @mode.round)
-  rounded = steps.times(@step)
-  prove @gives(exact, steps.top(), rounded)
-  rounded
+  exact.in_steps(@step, @mode.round).times(@step)
 }
 
 pub fn Rounding.text(self) -> Text { "to {@step.text()} {@mode.words}" }
