@@ -34,23 +34,43 @@ that can't be read, and 3 if the output couldn't be written.
 
 ## What's proved, and what's only tested
 
-These are proved for every run that finishes:
-- A review's request for an index figure fails if the figure was published after the review date,
-  and gets the figure's value if it was published in time.
-- The change that's applied is never above the cap or below the floor. Working out those limits from
-  their formulas is only tested.
-- Excess is used only where there's room under a cap, and as far as there's room. What's used leaves
-  the balance, and each review starts from the balance that the last one left, so none is used twice
-  or lost.
-- Adding, subtracting, multiplying and dividing are exact. Rounding gives the multiple of its step
-  that its mode calls for, and each new rent is the old one with the applied change, rounded once.
-- The payments cover each day of the term exactly once (or each day up to where `--until` stops),
-  and each is based on the rent in force on its days.
+The proofs begin with the lease and the figures as they were read, and end with the schedule before
+it's written out. They hold for every run that finishes, with or without `--until`.
 
-These are only tested: reading leases and figures, the meaning of formulas, the dates of reviews and
-payment periods, each payment's amount and due date, and all that's printed, including the working
-and the messages. The tests also compare whole schedules with a separate day-by-day model on 1,000
-random leases, and run a 999-year lease, which takes about a second.
+Proved:
+- **Dates.** Each date of each clause has one review, in date order and within the term.
+- **Clauses.** Each review follows its own clause, starting from the rent, the excess and the date
+  that the last one left. Its change, floor and cap are the values of that clause's formulas, as
+  [src/meaning.stet](src/meaning.stet) defines them.
+- **Late figures.** A review that needs a figure published after its date is rejected. Changing or
+  removing such figures makes no difference to the value of any formula at that review.
+- **Limits.** The change that's applied is never above the cap or below the floor.
+- **Excess** is used only where there's room under a cap, and as far as there's room, and what's used
+  leaves the balance. Added up over a lease, the changes applied are never more than the clauses
+  asked for after their floors. If every cap carries its excess, the difference is exactly the balance.
+- **Money.** Adding, subtracting, multiplying and dividing are exact. Rounding gives the multiple of
+  its step that its mode calls for. Each new rent is the old one with the applied change, rounded once
+  as its clause says, and is above zero.
+- **Days.** The payments cover each day of the term exactly once, at the rent in force on that day.
+  A payment period runs from one payment day to the next, and is cut only by a review or by the
+  term's start or end. `--until` leaves out just the reviews and payments that begin after its day.
+- **Amounts.** Each payment is its days' exact share of its period's rent, rounded once as the lease
+  says, and is due on the day that LANGUAGE.md gives.
+- **Rejections.** A lease that has been read is rejected only if a review has a formula with no value
+  (as with a late or missing figure, or a division by zero), has a floor above its cap, or would leave
+  no rent. Nothing goes to standard output until the whole schedule has been built.
 
-That a fraction keeps its value when it's put in lowest terms is checked each time, as the program
-runs.
+Only tested:
+- Reading the command line, leases and figures. That includes operator precedence, the kinds of value,
+  the dates in a series of reviews, and which payment days a lease's words give.
+- Moving a month by a length of time, which the proofs leave to Stet's library.
+- All that's printed: the working, the payments' table and CSV, and each error's words and place.
+- That a run finishes, and doesn't crash.
+
+test/model.py compares the CSV, every line of the working and each rejection with a separate
+day-by-day model on 1,600 random leases. They have up to four clauses, random formulas and every way
+of giving payment days. test/long_lease.py runs a 999-year lease, which takes about a second.
+
+Checked as the program runs, which stops if one is ever false: that a fraction keeps its value when
+it's put in lowest terms, that a formula's values are of the kinds that the parser found, and that no
+named value depends on itself.
