@@ -63,7 +63,7 @@ Proved:
 Only tested:
 - Reading the command line, leases and figures. That includes operator precedence, the kinds of value,
   the dates in a series of reviews, and which payment days a lease's words give.
-- Moving a month by a length of time, which the proofs leave to Stet's library.
+- Finding a date's month and moving a month, which the proofs leave to Stet's library.
 - All that's printed: the working, the payments' table and CSV, and each error's words and place.
 - That a run finishes, and doesn't crash.
 
