@@ -64,3 +64,8 @@ test "a formula that would overflow the stack is refused" {
   for n in 0..600 { chain.add(" let a{n + 1} = a{n}") }
   expect checked(chain).ends_with("200 steps deep")
 }
+
+test "two values of a list with no spaces aren't taken for one number" {
+  expect checked("min(rent*105%,rent+50,950)")
+    == "1:20: 50,950 could be one number or several; put a space after each comma between the values of 'min'"
+}
