@@ -63,6 +63,26 @@ test "min, max, growth, round and money" {
   expect answer("money(50,000) * 103%") == "51,500.00"
 }
 
+// A value as a person might write it, with or without commas between its thousands.
+data Written { amount: u16, has_commas: Bool, is_sum: Bool }
+
+fn Written.text(self) -> Text {
+  number = if @has_commas { Int(@amount).with_commas() } else { "{@amount}" }
+  if @is_sum { "rent+{number}" } else { number }
+}
+
+test "a list that has no spaces is refused, or means the same as with them" (
+  first: Written,
+  second: Written,
+  rest: List<Written>,
+) {
+  values = [first.text(), second.text()] + rest.map(value => value.text())
+  extreme = each("min", "max")
+  spaced = evaluated("{extreme}({values.join(", ")})").0
+  tight = evaluated("{extreme}({values.join(",")})").0 catch Problem(_) { return }
+  expect tight == spaced
+}
+
 test "the names that a review provides" {
   expect Fact.all.map(fact => answer(fact.name)).join(" ")
     == "1,200.00 1,000.00 2 2024-03-31 2024-03 2023-03-25 2023-03 2022-06-24 2022-06"
