@@ -39,4 +39,6 @@ LANGUAGE.md gives the language's rules. Besides those:
   200 steps deep, counting the named values that it uses.
 - A comment ends at LF or CR LF. One that has more text after another kind of line break, such as a
   lone CR, rejects the lease, since that text would look as if it counted.
+- A `min` or `max` that lacks a space after a comma is rejected if one of its numbers could be several,
+  as in `min(rent,rent+50,950)`. With the spaces there, `50,950` is always one number.
 - Only the first mistake is reported.

@@ -63,6 +63,12 @@ test "min, max, growth, round and money" {
   expect answer("money(50,000) * 103%") == "51,500.00"
 }
 
+test "a list that can be read only one way needs no spaces" {
+  expect answer("min(3%,1%,2%)") == "1%"
+  expect answer("max(rent,50,000)") == "50,000.00"
+  expect answer("max(1,250, min(rent,900))") == "1,250.00"
+}
+
 // A value as a person might write it, with or without commas between its thousands.
 data Written { amount: u16, has_commas: Bool, is_sum: Bool }
 

@@ -167,18 +167,30 @@ fn parse_choice(edit tokens: Tokens, scope: Scope, at: Size) -> Expr {
 
 // This and the functions below begin after the opening parenthesis.
 fn parse_extreme(edit tokens: Tokens, scope: Scope, at: Size, extreme: Extreme) -> Expr {
+  start = tokens.position
   first = parse_level(edit tokens, scope, :either)
-  var kind = first.kind, rest = List<Expr>()
+  var kind = first.kind, rest = List<Expr>(), lacks_a_space = false
   if not kind.is_ordered() {
     fail Problem(first.at, "can't use '{extreme.name}' with {kind.noun}")
   }
 
   while rest.is_empty() or not tokens.eat(")") {
     tokens.need(",")
+    if tokens.has_no_space_next() { lacks_a_space = true }
     next = parse_level(edit tokens, scope, :either)
     kind = kinds.common(kind, next.kind)
       else fail Problem(next.at, "can't use '{extreme.name}' with {kind.noun} and {next.kind.noun}")
     rest.push(next)
+  }
+
+  // Whoever left out one space may have left out another, and so run two values into one number.
+  if lacks_a_space
+      and tokens.since(start).first_where(token => token.could_be_several_numbers())
+        is some(number) {
+    fail Problem(
+      number.at,
+      "{number.text} could be one number or several; put a space after each comma between the values of '{extreme.name}'",
+    )
   }
 
   node(scope, at, kind, :extreme(extreme, first, rest))

@@ -68,4 +68,5 @@ test "a formula that would overflow the stack is refused" {
 test "two values of a list with no spaces aren't taken for one number" {
   expect checked("min(rent*105%,rent+50,950)")
     == "1:20: 50,950 could be one number or several; put a space after each comma between the values of 'min'"
+  expect checked("max(1%,2%*3,100%)").starts_with("1:11: 3,100% could be")
 }

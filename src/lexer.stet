@@ -16,6 +16,12 @@ pub type Meaning =
 
 pub data Token { at: Size, text: Text, meaning: Meaning }
 
+// 50,950 could be 50 and 950, but nobody would write 50,000 for 50 and 0.
+pub fn Token.could_be_several_numbers(self) -> Bool {
+  @meaning is :number(_) | :percentage(_)
+    and @text.split(',').list()[1..].any(group => not group.starts_with("0"))
+}
+
 const word_bytes = ascii_set_where(c => c is 'a'..='z' | 'A'..='Z' | '0'..='9' | '_')
 const digits = ascii_set("0123456789")
 const date_bytes = ascii_set("0123456789-")

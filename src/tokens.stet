@@ -49,10 +49,18 @@ pub fn Tokens.expected(self, what: Str) -> Problem {
   Problem(@peek().at, "expected {what}, but found {found}")
 }
 
+// Whether the next token begins where the last one ended.
+pub fn Tokens.has_no_space_next(self) -> Bool {
+  last = @items[@position - 1]
+  last.at + last.text.size == @peek().at
+}
+
+pub fn Tokens.since(self, start: Size) -> [Token] { @items[start..@position] }
+
 // Returns what's been consumed since that position, on one line and without its comments.
 pub fn Tokens.text_since(self, start: Size) -> Text {
   var text = "", previous_end = @items[start].at
-  for token in @items[start..@position] {
+  for token in @since(start) {
     if token.at > previous_end { text.push(' ') }
     text.add(token.text)
     previous_end = token.at + token.text.size
