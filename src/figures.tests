@@ -56,3 +56,9 @@ test "a figure may be published on its month's first day, but no sooner" {
 test "a second column of publication dates is refused, so neither is picked" {
   expect refusal("index,month,value,published, Published\n") == "1: two columns have the same name"
 }
+
+test "extra columns are ignored, even if they have the same name" {
+  expect refusal(
+    "index,month,value,% change,% change,published\nRPI,2024-01,378,-0.3,4.9,2024-02-14"
+  ) == "accepted"
+}
