@@ -62,3 +62,32 @@ test "extra columns are ignored, even if they have the same name" {
     "index,month,value,% change,% change,published\nRPI,2024-01,378,-0.3,4.9,2024-02-14"
   ) == "accepted"
 }
+
+type ExtraHeading = note | capital_note | blank | near_miss
+
+data ExtraColumn { heading: ExtraHeading, place: u8 }
+
+test "extra columns make no difference to the figure, wherever they are" (
+  extras: List<ExtraColumn>,
+) {
+  var names: List<Text> = ["index", "month", "value", "published"]
+  var cells: List<Text> = ["RPI", "2024-01", "378", "2024-02-14"]
+  for extra in extras {
+    at = Int(extra.place) % (names.size + 1)
+    cells.insert(at, "1")
+    names.insert(at, match extra.heading {
+      :note => "note"
+      :capital_note => " Note"
+      :blank => ""
+      :near_miss => "values"
+    })
+  }
+
+  figures = read("{names.join(",")}\n{cells.join(",")}\n")
+  expect figures.for_review("RPI", month("2024-01"), date("2024-02-14")) == Figure {
+    index: "RPI",
+    month: month("2024-01"),
+    value: fraction.whole(378),
+    published: date("2024-02-14"),
+  }
+}
