@@ -33,7 +33,7 @@ LANGUAGE.md gives the language's rules. Besides those:
 - A review cuts its payment period in two even if the rent doesn't change.
 - A figure must be above zero, and can't be published before the month that it measures begins.
 - An index's name must match the figures file exactly. The file's columns may be in any order, and
-  extra ones are ignored.
+  extra ones are ignored. Each of the four that matter may appear only once.
 - A missing figure rejects the lease. No other month's figure is used in its place.
 - The term must be within the years 1 to 9998, a number may have 5,000 digits, and a formula may be
   200 steps deep, counting the named values that it uses.

@@ -47,18 +47,43 @@ pub fn read(text: Str) -> Figures {
   }
 }
 
-fn read_rows(text: Str) -> Figures {
-  var rows = csv.named_reader(text, ','), figures = Figures.empty()
-  rows.rename_columns(name => name.trim().lower_ascii())
-  if not ["index", "month", "value", "published"].all(name => rows.names.has(name)) {
-    fail BadRow { line: 1, message: "the first line must be index,month,value,published" }
+// Where the cells that matter are in each row.
+data Columns { index: Size, month: Size, value: Size, published: Size, count: Size }
+
+// The library's `named_reader` would refuse two columns of one name, even among those ignored.
+fn find_columns(rows: csv.Reader) -> Columns {
+  Columns {
+    index: find_column(rows, "index"),
+    month: find_column(rows, "month"),
+    value: find_column(rows, "value"),
+    published: find_column(rows, "published"),
+    count: rows.row.size,
+  }
+}
+
+fn find_column(rows: csv.Reader, wanted: Str) -> Size {
+  names = rows.row.map(name => name.trim().lower_ascii())
+  if names.count(name => name == wanted) > 1 {
+    fail bad_row(rows, "two columns have the same name")
   }
 
+  names.find_where(name => name == wanted)
+    else fail bad_row(rows, "the first line must be index,month,value,published")
+}
+
+fn read_rows(text: Str) -> Figures {
+  var rows = csv.reader(text, ','), figures = Figures.empty()
+  _ = rows.next()  // An empty file leaves the row empty, so it lacks every column.
+  columns = find_columns(rows)
   while rows.next() {
+    if rows.row.size != columns.count {
+      fail bad_row(rows, "a row has a different number of cells than the header")
+    }
+
     // A spreadsheet saves an empty row as a line of commas.
     if rows.row.all(cell => cell.is_blank()) { continue }
 
-    figure = read_figure(rows)
+    figure = read_figure(rows, columns)
     key = (figure.index, figure.month)
     if figures.by_month.has(key) {
       fail bad_row(
@@ -73,16 +98,16 @@ fn read_rows(text: Str) -> Figures {
   figures
 }
 
-fn read_figure(rows: csv.Reader) -> Figure {
-  index = cell(rows, "index")
+fn read_figure(rows: csv.Reader, columns: Columns) -> Figure {
+  index = cell(rows, columns.index)
   if index.is_empty() { fail bad_row(rows, "the index has no name") }
 
-  month = YearMonth.parse(cell(rows, "month"))
-    else fail bad_cell(rows, "month", "a month such as 2024-01")
-  published = Date.parse(cell(rows, "published"))
-    else fail bad_cell(rows, "published", "a date such as 2024-02-14")
-  if fraction.read(cell(rows, "value")) is not some(value) or not value.is_positive() {
-    fail bad_cell(rows, "value", "a number above zero such as 290.6")
+  month = YearMonth.parse(cell(rows, columns.month))
+    else fail bad_cell(rows, columns.month, "month", "a month such as 2024-01")
+  published = Date.parse(cell(rows, columns.published))
+    else fail bad_cell(rows, columns.published, "published", "a date such as 2024-02-14")
+  if fraction.read(cell(rows, columns.value)) is not some(value) or not value.is_positive() {
+    fail bad_cell(rows, columns.value, "value", "a number above zero such as 290.6")
   }
 
   // A mistyped year here could let a late figure through.
@@ -96,12 +121,10 @@ fn read_figure(rows: csv.Reader) -> Figure {
   Figure { index, month, value, published }
 }
 
-fn cell(rows: csv.Reader, column: Str) -> Str {
-  (rows.get(column) else panic("the header was checked")).trim()
-}
+fn cell(rows: csv.Reader, column: Size) -> Str { rows.row[column].trim() }
 
 fn bad_row(rows: csv.Reader, message: Str) -> BadRow { BadRow { line: rows.line, message } }
 
-fn bad_cell(rows: csv.Reader, column: Str, expected: Str) -> BadRow {
-  bad_row(rows, "in the {column} column, expected {expected}, but found '{cell(rows, column)}'")
+fn bad_cell(rows: csv.Reader, column: Size, name: Str, expected: Str) -> BadRow {
+  bad_row(rows, "in the {name} column, expected {expected}, but found '{cell(rows, column)}'")
 }

@@ -36,7 +36,8 @@ test "a bad row is refused with its line" {
     == "2: RPI for 2024-01 can't have been published on 2023-02-14, before that month"
   expect refusal("{header}RPI,2024-01,1,2024-02-14\nRPI,2024-01,2,2024-03-14")
     == "3: RPI for 2024-01 is given twice; keep the one that the lease calls for"
-  expect refusal("{header}RPI,2024-01,1").starts_with("2: ")
+  expect refusal("{header}RPI,2024-01,{each("1", "1,020.5,2024-02-14")}")
+    == "2: a row has a different number of cells than the header"
 }
 
 test "an index's name must match exactly" {
