@@ -68,6 +68,9 @@ fn report_error(exit_code: u8, message: Str) -> u8 {
 }
 
 fn main() -> u8 {
+  // Apart from the help, all that goes to standard output comes from `run`.
+  claim never uses Console except [run, cli.read, cli.report]
+
   options = cli.read<Options>("rent-review") catch e { return cli.report(e) }
   run(options) catch failure {
     return match failure {
