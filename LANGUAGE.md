@@ -47,8 +47,8 @@ DATE` or `every 6 months from DATE to DATE`. With no `to`, a series runs to the 
 |-|-|
 | `change PERCENTAGE` | Changes the current rent by this percentage. |
 | `new rent AMOUNT` | Asks for this rent. A clause has either this or `change`. |
-| `floor PERCENTAGE` | The least that the rent changes by. `floor 0%` makes a review upward only. |
-| `cap PERCENTAGE` | The most that the rent changes by. |
+| `floor PERCENTAGE` | The least that the rent changes by, before rounding. `floor 0%` makes a review upward only. |
+| `cap PERCENTAGE` | The most that the rent changes by, before rounding. |
 | `carry excess forward` | Keeps any change above the cap, and uses what earlier reviews kept. |
 | `round rent to STEP MODE` | How the new rent is rounded. Every clause has to say. |
 | `let NAME = FORMULA` | Names a value for the rest of the clause. Outside a clause, it's for all that follows. |
@@ -56,10 +56,13 @@ DATE` or `every 6 months from DATE to DATE`. With no `to`, a series runs to the 
 In whatever order they're written, a review applies the floor, then the cap, then as much carried
 excess as fits under the cap, and then rounds. Excess is kept in percentage points, in one balance for
 the lease. A clause without `carry excess forward` neither adds to that balance nor uses it.
+Rounding comes last, so it can take the rent past the floor or the cap by less than one step.
 
 `change` applies to the current rent, so measure it from the previous review. To index from a fixed
 base, write `new rent start_rent * RPI[review_month - 2 months] / RPI[2021-03]`. That catches up by
-itself after a capped year, so it can't also `carry excess forward`.
+itself after a capped year, so it can't also `carry excess forward`. Nor does it clear the excess that
+another clause has carried. **A lease that both catches up and carries excess can charge the same
+increase twice,** and isn't refused.
 
 ## Formulas
 

@@ -1,17 +1,29 @@
 # Notes
 
 ## Open questions about the spec
+- **Should carried excess lapse when a review catches up with the index?** Here it lasts until it's
+  used or the term ends, even past a `new rent`, and **that can charge one increase twice**. Say that
+  prices rise 10% and then stay flat. A 4% cap takes 10,000 to 10,400 and carries 6 points. Another
+  clause's `new rent`, indexed from `start_rent`, gives 11,000. The capped clause then uses its 6 points,
+  and reaches 11,668.80. A capped `change` that measures from a fixed base overshoots in the same way.
+  The excess could lapse at every `new rent`, but a landlord would then lose it at a fixed step such as
+  `new rent rent + 500`. Or a new statement could let each clause say, or such leases could be refused.
 - **Does carried-forward excess compound?** Here it doesn't. It's kept in percentage points, so 6%
   against a 4% cap carries 2 points, and not 1.06 / 1.04.
 - **Which comes first, the floor or the carried excess?** Here the floor does. With a change of -1%,
   a floor of 1%, a cap of 4% and 2 points carried, the rent rises by 3%. The other reading would
   spend the 2 points on reaching the floor, which the landlord gets anyway.
 - **May rounding take a rent past its cap or floor?** Here it may, by less than one rounding step.
-  The cap and floor limit the percentage, and the rent is then rounded as the clause says.
+  The cap and floor limit the percentage, and the rent is then rounded as the clause says. So with
+  `floor 0%`, no change and rounding to the nearest 100, a rent of 10,040 falls to 10,000. Excess takes
+  no account of rounding either. The alternative is to round toward the limit that would be passed.
 - **Which figure counts if an index is revised?** The program doesn't guess. It refuses a file with
   two figures for the same index and month.
-- **Does carried excess ever lapse?** Here it lasts until it's used or the term ends, even past a
-  review that sets a `new rent`.
+- **Should a lease's last days be billed past a clipped payment day?** Here they are. A term from
+  2020-02-29 to 2021-02-28 at 10,000 a year costs 10,027.40, since its second year begins on 28 February.
+- **Should a computed number have a size limit?** Here it has none. The mistaken clause
+  `change growth(from start_rent to rent) + 3%` squares the rent each year. Over 30 years it runs for
+  about 20 seconds, and much longer for each year after that.
 
 ## Rules that must always hold
 1. No rent depends on a figure published after its review date. Such a clause is rejected, with the

@@ -44,10 +44,11 @@ Proved:
   [src/meaning.stet](src/meaning.stet) defines them.
 - **Late figures.** A review that needs a figure published after its date is rejected. Changing or
   removing such figures makes no difference to the value of any formula at that review.
-- **Limits.** The change that's applied is never above the cap or below the floor.
-- **Excess** is used only where there's room under a cap, and as far as there's room, and what's used
-  leaves the balance. Added up over a lease, the changes applied are never more than the clauses
-  asked for after their floors. If every cap carries its excess, the difference is exactly the balance.
+- **Limits.** The percentage that's applied is never above the cap or below the floor.
+- **Excess** is used only by a clause that carries it, and then as far as there's room under its cap.
+  What's used leaves the balance. Added up over a lease, the percentages applied are never more than
+  the clauses asked for after their floors. If every cap carries its excess, the difference is exactly
+  the balance.
 - **Money.** Adding, subtracting, multiplying and dividing are exact. Rounding gives the multiple of
   its step that its mode calls for. Each new rent is the old one with the applied change, rounded once
   as its clause says, and is above zero.
@@ -60,12 +61,17 @@ Proved:
   (as with a late or missing figure, or a division by zero), has a floor above its cap, or would leave
   no rent. Nothing goes to standard output until the whole schedule has been built.
 
+The rules on limits and excess are about percentages, and not about the rent that results. Rounding
+can still take a rent past a limit, and a lease can still ask for one price rise twice, by catching up
+with an index while it carries excess. [NOTES.md](NOTES.md) has an example of each.
+
 Only tested:
-- Reading the command line, leases and figures. That includes operator precedence, the kinds of value,
-  the dates in a series of reviews, and which payment days a lease's words give.
+- Reading the command line, leases and figures, and passing them to the proved code.
+  That includes operator precedence, the kinds of value, the dates in a series of reviews, and which
+  payment days a lease's words give.
 - Finding a date's month and moving a month, which the proofs leave to Stet's library.
 - All that's printed: the working, the payments' table and CSV, and each error's words and place.
-- That a run finishes, and doesn't crash.
+- That a run finishes, and doesn't crash. A clause that keeps squaring the rent may never finish.
 
 test/model.py compares the CSV, every line of the working and each rejection with a separate
 day-by-day model on 1,600 random leases. They have up to four clauses, random formulas and every way
