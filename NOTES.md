@@ -8,19 +8,10 @@
   and reaches 11,668.80. A capped `change` that measures from a fixed base overshoots in the same way.
   The excess could lapse at every `new rent`, but a landlord would then lose it at a fixed step such as
   `new rent rent + 500`. Or a new statement could let each clause say, or such leases could be refused.
-- **Does carried-forward excess compound?** Here it doesn't. It's kept in percentage points, so 6%
-  against a 4% cap carries 2 points, and not 1.06 / 1.04.
-- **Which comes first, the floor or the carried excess?** Here the floor does. With a change of -1%,
-  a floor of 1%, a cap of 4% and 2 points carried, the rent rises by 3%. The other reading would
-  spend the 2 points on reaching the floor, which the landlord gets anyway.
 - **May rounding take a rent past its cap or floor?** Here it may, by less than one rounding step.
   The cap and floor limit the percentage, and the rent is then rounded as the clause says. So with
   `floor 0%`, no change and rounding to the nearest 100, a rent of 10,040 falls to 10,000. Excess takes
   no account of rounding either. The alternative is to round toward the limit that would be passed.
-- **Which figure counts if an index is revised?** The program doesn't guess. It refuses a file with
-  two figures for the same index and month.
-- **Should a lease's last days be billed past a clipped payment day?** Here they are. A term from
-  2020-02-29 to 2021-02-28 at 10,000 a year costs 10,027.40, since its second year begins on 28 February.
 - **Should a computed number have a size limit?** Here it has none. The mistaken clause
   `change growth(from start_rent to rent) + 3%` squares the rent each year. Over 30 years it runs for
   about 20 seconds, and much longer for each year after that.
@@ -41,9 +32,17 @@ LANGUAGE.md gives the language's rules. Besides those:
 - A review must fall after the term's first day and within the term, and no two may share a date.
 - A rent must stay above zero, so there are no rent-free periods.
 - A review whose floor is above its cap is rejected.
+- Excess is in percentage points and doesn't compound. So 6% against a 4% cap carries 2 points, and
+  not 1.06 / 1.04.
+- The floor comes before carried excess. With a change of -1%, a floor of 1%, a cap of 4% and 2 points
+  carried, the rent rises by 3%.
+- `previous_month` is the last review of any clause, even one that uses no index.
 - A day that a month doesn't have, such as the 31st, means that month's last day.
+- A term's last day is billed even when it's such a clipped payment day. A term from 2020-02-29 to
+  2021-02-28 at 10,000 a year costs 10,027.40, since its second year begins on 28 February.
 - A review cuts its payment period in two even if the rent doesn't change.
 - A figure must be above zero, and can't be published before the month that it measures begins.
+- Two figures for one index and month are refused, even if one is a revision.
 - An index's name must match the figures file exactly. The file's columns may be in any order, and
   extra ones are ignored. Each of the four that matter may appear only once.
 - A missing figure rejects the lease. No other month's figure is used in its place.
