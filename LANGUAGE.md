@@ -50,12 +50,15 @@ DATE` or `every 6 months from DATE to DATE`. With no `to`, a series runs to the 
 | `floor PERCENTAGE` | The least that the rent changes by, before rounding. `floor 0%` makes a review upward only. |
 | `cap PERCENTAGE` | The most that the rent changes by, before rounding. |
 | `carry excess forward` | Keeps any change above the cap, and uses what earlier reviews kept. |
+| `keep excess` | Uses none of the carried excess, and leaves it all for later reviews. |
+| `clear excess` | Uses none of the carried excess, and leaves none for later reviews. |
 | `round rent to STEP MODE` | How the new rent is rounded. Every clause has to say. |
 | `let NAME = FORMULA` | Names a value for the rest of the clause. Outside a clause, it's for all that follows. |
 
 In whatever order they're written, a review applies the floor, then the cap, then as much carried
 excess as fits under the cap, and then rounds. Excess is kept in percentage points, in one balance for
-the lease. A clause without `carry excess forward` neither adds to that balance nor uses it.
+the lease. A clause without `carry excess forward` neither adds to that balance nor uses it. A clause may
+have only one of `carry excess forward`, `keep excess` and `clear excess`.
 Rounding comes last, so it can take the rent past the floor or the cap by less than one step.
 
 `change` applies to the current rent, so measure it from the previous review. To index from a fixed

@@ -21,7 +21,7 @@
    figure and both dates named.
 2. The change applied at a review is never above its cap or below its floor.
 3. Carried-forward excess is used only once, and only where a later review has room under its cap.
-   None of it is lost on the way.
+   It leaves the balance only by being used or by `clear excess`.
 4. Money is exact. Nothing is rounded except where, and how, the lease says.
 5. Every day of the term is charged exactly once, at the rent in force on that day.
 6. The working shows the numbers that really produced each rent.

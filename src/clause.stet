@@ -1,6 +1,7 @@
 // A review clause: when it applies, and how it sets the new rent.
 import time { Date }
 import ./calendar { Period }
+import ./collar { ExcessRule }
 import ./expression { Formula }
 import ./formula_parser { check_kind, parse_definition, parse_formula }
 import ./problem { Problem }
@@ -24,7 +25,7 @@ pub data Clause {
   basis: Basis,
   floor: Formula?,
   cap: Formula?,
-  carries_excess: Bool,
+  excess: ExcessRule?,
   rounding: Rounding,
 }
 
@@ -50,7 +51,7 @@ pub fn parse(edit tokens: Tokens, edit scope: Scope, term: Period) -> Clause {
   basis = draft.basis else fail Problem(at, "this review needs a 'change' or a 'new rent'")
   rounding = draft.rounding
     else fail Problem(at, "this review must say how to round, as in 'round rent to 0.01 half up'")
-  if draft.carry_at is some(carry_at) {
+  if draft.excess is some(ExcessStatement { rule: :carry, at: carry_at }) {
     if draft.cap is none {
       fail Problem(carry_at, "there's no cap, so there's no excess to carry")
     }
@@ -71,17 +72,19 @@ pub fn parse(edit tokens: Tokens, edit scope: Scope, term: Period) -> Clause {
     basis,
     floor: draft.floor,
     cap: draft.cap,
-    carries_excess: draft.carry_at is not none,
+    excess: draft.excess?.rule,
     rounding,
   }
 }
+
+type ExcessStatement { rule: ExcessRule, at: Size }
 
 // The statements of a clause that have been read so far. They may come in any order.
 type Draft {
   basis: Basis? = none,
   floor: Formula? = none,
   cap: Formula? = none,
-  carry_at: Size? = none,
+  excess: ExcessStatement? = none,
   rounding: Rounding? = none,
 }
 
@@ -104,15 +107,27 @@ fn Draft.parse_statement(edit self, edit tokens: Tokens, edit scope: Scope) {
     set_once(edit @floor, parse_percentage(edit tokens, scope, "'floor'"), at, "a floor")
   } else if tokens.eat("cap") {
     set_once(edit @cap, parse_percentage(edit tokens, scope, "'cap'"), at, "a cap")
-  } else if tokens.eat("carry excess forward") {
-    set_once(edit @carry_at, at, at, "'carry excess forward'")
+  } else if eat_excess_rule(edit tokens) is some(rule) {
+    if @excess is some(first) {
+      fail Problem(at, "this review already has '{first.rule.words}'")
+    }
+
+    @excess = ExcessStatement { rule, at }
   } else if tokens.eat("round rent") {
     set_once(edit @rounding, tokens.money_rounding(), at, "a 'round rent'")
   } else {
     fail tokens.expected(
-      "'let', 'change', 'new rent', 'floor', 'cap', 'carry excess forward', 'round rent' or 'end'"
+      "'let', 'change', 'new rent', 'floor', 'cap', 'carry excess forward', 'keep excess', 'clear excess', 'round rent' or 'end'"
     )
   }
+}
+
+fn eat_excess_rule(edit tokens: Tokens) -> ExcessRule? {
+  for rule in ExcessRule.all {
+    if tokens.eat(rule.words) { return rule }
+  }
+
+  none
 }
 
 fn set_once<T>(edit slot: T?, take value: T, at: Size, what: Str) {

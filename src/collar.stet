@@ -2,7 +2,14 @@
 // All of the amounts here are fractions of the rent, so 4% is 0.04.
 import ./fraction { Fraction, at_most, is_sum, whole }
 
-pub data Collar { floor: Fraction?, cap: Fraction?, carries_excess: Bool }
+// What a clause can say about the balance of excess.
+pub table ExcessRule | words: Str {
+  carry              | "carry excess forward"
+  keep               | "keep excess"
+  clear              | "clear excess"
+}
+
+pub data Collar { floor: Fraction?, cap: Fraction?, excess: ExcessRule? }
 
 // What a review did to the change that its clause asked for.
 pub data Outcome {
@@ -22,21 +29,27 @@ pub spec fn Collar.gives(self, change: Fraction, brought: Fraction, outcome: Out
   Outcome { floored, applied, banked, used, carried } = outcome
   raised = if @floor is some(floor) and not at_most(floor, change) { floor } else { change }
   is_capped = if @cap is some(cap) and not at_most(floored, cap) {
-    applied == cap and used.top() == 0 and (not @carries_excess or is_sum(floored, banked, cap))
+    applied == cap and used.top() == 0 and (@excess != :carry or is_sum(floored, banked, cap))
   } else {
     is_sum(applied, floored, used)
       and banked.top() == 0
       and (@cap is not some(cap) or at_most(applied, cap))
   }
 
-  // What's used leaves the balance, what's banked joins it, and nothing else changes it.
-  is_balanced = used.top() >= 0
+  // What's used leaves the balance, what's banked joins it, and only `clear excess` otherwise
+  // changes it.
+  is_balanced = brought.top() >= 0
+    and used.top() >= 0
     and carried.top() >= 0
-    and ((banked.top() == 0 and is_sum(brought, carried, used))
-      or (used.top() == 0 and is_sum(carried, brought, banked)))
+    and if @excess == :clear {
+      carried.top() == 0
+    } else {
+      (banked.top() == 0 and is_sum(brought, carried, used))
+        or (used.top() == 0 and is_sum(carried, brought, banked))
+    }
 
   // Excess is never held back while there's room for it, and moves only under a cap that carries.
-  moves_rightly = if @carries_excess and @cap is some(cap) {
+  moves_rightly = if @excess == :carry and @cap is some(cap) {
     carried.top() == 0 or at_most(cap, applied)
   } else {
     used.top() == 0 and banked.top() == 0
@@ -60,15 +73,16 @@ pub fn Collar.apply(self, change: Fraction, brought: Fraction) -> Outcome {
   claim if result.used.top() > 0 { @cap is some(cap) and not at_most(cap, result.floored) }
 
   floored = if @floor is some(floor) and floor.is_above(change) { floor } else { change }
-  plain = Outcome { floored, applied: floored, banked: whole(0), used: whole(0), carried: brought }
+  carried = if @excess == :clear { whole(0) } else { brought }
+  plain = Outcome { floored, applied: floored, banked: whole(0), used: whole(0), carried }
   cap = @cap else return plain
   if floored.is_above(cap) {
-    if not @carries_excess { return Outcome { ..plain, applied: cap } }
+    if @excess != :carry { return Outcome { ..plain, applied: cap } }
     banked = floored.minus(cap)
     return Outcome { ..plain, applied: cap, banked, carried: brought.plus(banked) }
   }
 
-  if not @carries_excess { return plain }
+  if @excess != :carry { return plain }
   room = cap.minus(floored)
   proof fraction.sum_is_larger(cap, floored, room)
   if brought.is_above(room) {

@@ -1,6 +1,6 @@
 fn percent(n: Int) -> Fraction { fraction.ratio(n, 100) }
 
-const one_to_four = Collar { floor: percent(1), cap: percent(4), carries_excess: true }
+const one_to_four = Collar { floor: percent(1), cap: percent(4), excess: :carry }
 
 // Gives the change applied at each review, and the excess that's left after it.
 fn in_turn(collar: Collar, changes: [Int]) -> Text {
@@ -23,7 +23,8 @@ test "excess isn't spent on reaching the floor" {
 }
 
 test "without carrying, the excess is dropped" {
-  expect in_turn(Collar { ..one_to_four, carries_excess: false }, [9, 2]) == "4%/0% 2%/0%"
+  excess: ExcessRule? = each(none, :keep, :clear)
+  expect in_turn(Collar { ..one_to_four, excess }, [9, 2]) == "4%/0% 2%/0%"
 }
 
 test "a floor that equals the cap leaves no room" {

@@ -22,9 +22,13 @@ pub spec fn balance(reviews: [Review]) -> Total {
   total_of(last.outcome.carried)
 }
 
-// Whether no review has a cap without `carry excess forward`.
+// Whether no review has `clear excess`, or a cap without `carry excess forward`.
 pub spec fn keep_all_excess(reviews: [Review]) -> Bool {
-  every held in reviews { held.collar.cap is none or held.collar.carries_excess }
+  every held in reviews { drops_nothing(held.collar) }
+}
+
+spec fn drops_nothing(collar: Collar) -> Bool {
+  collar.excess != :clear and (collar.cap is none or collar.excess == :carry)
 }
 
 // Positive if `a` is the larger, and zero if they're equal.
@@ -79,15 +83,17 @@ proof fn one_review(collar: Collar, change: Fraction, brought: Fraction, outcome
   require collar.gives(change, brought, outcome)
 
   claim dropped(brought, outcome) >= 0
-  claim if collar.cap is none or collar.carries_excess { dropped(brought, outcome) == 0 }
+  claim if drops_nothing(collar) { dropped(brought, outcome) == 0 }
 
-  prove if outcome.banked.top() == 0 and outcome.used.top() == 0 {
+  prove if collar.excess != :clear and outcome.banked.top() == 0 and outcome.used.top() == 0 {
     brought.equals(outcome.carried.top(), outcome.carried.bottom())
   }
 
-  if collar.cap is not some(cap) or at_most(outcome.floored, cap) {
+  if collar.excess == :clear {
+    clearing_adds_nothing(brought, outcome)
+  } else if collar.cap is not some(cap) or at_most(outcome.floored, cap) {
     using_drops_nothing(brought, outcome)
-  } else if collar.carries_excess {
+  } else if collar.excess == :carry {
     banking_drops_nothing(brought, outcome)
   } else {
     capping_adds_nothing(brought, outcome)
@@ -114,6 +120,11 @@ proof fn capping_adds_nothing(brought: Fraction, outcome: Outcome) {
   prove dropped(brought, outcome)
     == lead(total_of(outcome.floored), total_of(outcome.applied)) * brought.bottom()
       * outcome.carried.bottom()
+}
+
+proof fn clearing_adds_nothing(brought: Fraction, outcome: Outcome) {
+  require at_most(outcome.applied, outcome.floored), brought.top() >= 0, outcome.carried.top() == 0
+  claim dropped(brought, outcome) >= 0
 }
 
 proof fn moving_keeps_order(a: Total, b: Total, gain: Fraction, loss: Fraction) {

@@ -52,6 +52,22 @@ test "mistakes in a clause" {
   expect planned("cap 4%") == "expected 'let' or 'review', but found 'cap'"
 }
 
+test "a clause says at most one thing about excess" {
+  first = each("carry excess forward", "keep excess", "clear excess")
+  second = each("carry excess forward", "keep excess", "clear excess")
+  expect with_body("{first} cap 1% {second}") == "this review already has '{first}'"
+
+  marked = "{opening}review on 2021-01-01 {first} cap 1% ^{second} {body}"
+  expect with_error_marked(marked.replace("^", "")) == marked
+}
+
+test "keep, clear and excess can still name values" {
+  name = each("keep", "clear", "excess")
+  statement = each("keep excess", "clear excess")
+  expect with_body("let {name} = 1% change {name} {statement} cap {name} round rent to 1 up")
+    == "2021-01-01/0"
+}
+
 test "a clause sees the lease's names, but not another clause's" {
   first = "let shared = 1% review on 2021-01-01 let own = shared {body}"
   expect planned("{first} review on 2022-01-01 let own = shared {body}")

@@ -90,6 +90,104 @@ test "--csv prints just the payments" with scenarios {
   })
 }
 
+// Prices rise by 10% and then stay flat.
+const one_rise = """
+  index,month,value,published
+  RPI,2020-11,100,2020-12-16
+  RPI,2021-11,110,2021-12-15
+  RPI,2022-11,110,2022-12-14
+  RPI,2023-11,110,2023-12-20
+  RPI,2024-11,110,2024-12-18
+  """
+
+// The four lines that open a lease, from 2021 to the end of that year.
+fn opening_until(year: Int, rent: Str = "10,000") -> Text {
+  """
+    term 2021-01-01 to {year}-12-31
+    rent {rent} per year
+    payable yearly in advance
+    round payments to 0.01 half up
+
+    """
+}
+
+// The first clause carries 6 points into the second, which has these statements.
+fn carrying_into(statements: Str) -> Text {
+  opening_until(2025) + """
+    review "Index" on 2022-01-01, 2024-01-01, 2025-01-01
+      change growth(from RPI[previous_month - 2 months] to RPI[review_month - 2 months])
+      cap 4%
+      carry excess forward
+      round rent to 0.01 half up
+    end
+    review "Catch up" on 2023-01-01
+      {statements}
+      round rent to 0.01 half up
+    end
+    """
+}
+
+const catch_up = "new rent start_rent * RPI[review_month - 2 months] / RPI[2020-11]"
+
+fn with_lease(source: Str, scene: fn()) {
+  files: [(Str, [u8])] = [("a.lease", source.bytes), ("f.csv", one_rise.bytes)]
+  scenarios.run(main, autostart: false, files: files, scene)
+}
+
+// Gives the last column of the CSV.
+fn amounts(options: Str = "") -> Text {
+  ended = run_command("a.lease f.csv --csv {options}")
+  expect ended.exit_code == 0 and ended.stderr == ""
+  ended.stdout.lines()[1..].filter_map(row => row.cut_last(',').1).join(" ")
+}
+
+test "'clear excess' lets a rent catch up, and then stay flat" with scenarios {
+  with_lease(carrying_into("{catch_up} clear excess"), () => {
+    expect amounts() == "10000.00 10400.00 11000.00 11000.00 11000.00"
+    expect run_command("a.lease f.csv").stdout.contains("""
+        Change      5.769230…% on 10,400.00
+        Excess      6% brought forward, 6% cleared, 0% carried forward
+        Applied     5.769230…%, so 10,400.00 x 105.769230…% = 11,000.00
+        New rent    11,000.00 per year, rounded to 0.01 half up
+
+      Review 3 on 2024-01-01 (Index)
+      """)
+  })
+}
+
+test "'keep excess' takes the balance past a fixed step" with scenarios {
+  with_lease(carrying_into("new rent rent + 500 keep excess"), () => {
+    expect amounts() == "10000.00 10400.00 10900.00 11336.00 11562.72"
+    expect run_command("a.lease f.csv").stdout
+      .contains("Excess      6% brought forward, 0% used, 6% carried forward")
+  })
+}
+
+test "a second statement about excess is rejected at its place" with scenarios {
+  source = carrying_into("{catch_up} keep excess").replace("forward", "forward\n  clear excess")
+  with_lease(source, () => {
+    expect run_command("a.lease f.csv")
+      == rejection("a.lease:9:3: this review already has 'carry excess forward'")
+  })
+}
+
+test "a change can clear excess too, and uses none of it" with scenarios {
+  source = opening_until(2025) + """
+    let clear = 10%
+    let keep = 1%
+    review on 2022-01-01, 2025-01-01
+      change if review_number = 1 then clear else keep
+      cap 4% carry excess forward round rent to 0.01 half up
+    end
+    review on 2023-01-01 change keep clear excess cap 4% round rent to 0.01 half up end
+    review on 2024-01-01 new rent 12,000 round rent to 0.01 half up end
+    """
+
+  with_lease(source, () => {
+    expect amounts() == "10000.00 10400.00 10504.00 12000.00 12120.00"
+  })
+}
+
 test "a wrong command line or an unreadable file" with scenarios {
   with_examples(() => {
     expect run_command("shop.lease x")

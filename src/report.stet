@@ -63,7 +63,7 @@ fn working(clause: Clause, held: Review, terms: Terms) -> List<List<Text>> {
     steps.push(step("Cap", "{limit_text(formula, cap)}, {cap_effect(held.outcome.floored, cap)}"))
   }
 
-  if clause.carries_excess or held.brought.is_positive() {
+  if clause.excess == :carry or held.brought.is_positive() {
     steps.push(step("Excess", excess_text(held)))
   }
 
@@ -112,7 +112,9 @@ fn cap_effect(floored: Fraction, cap: Fraction) -> Text {
 
 fn excess_text(held: Review) -> Text {
   outcome = held.outcome
-  movement = if outcome.banked.is_positive() {
+  movement = if held.collar.excess == :clear {
+    "{held.brought.percent_text()} cleared"
+  } else if outcome.banked.is_positive() {
     "{outcome.banked.percent_text()} added"
   } else {
     "{outcome.used.percent_text()} used"

@@ -66,3 +66,8 @@ test "a change that's exactly the cap leaves no room" {
   expect reported("review on 2021-01-01 change 4% cap 4% round rent to 1 up end")
     .contains("4%, with no room under it")
 }
+
+test "with no balance to keep or clear, there's no Excess line" {
+  statements = "{each("change 9% cap 4%", "new rent 5")} {each("keep excess", "clear excess")}"
+  expect not reported("review on 2021-01-01 {statements} round rent to 1 up end").contains("Excess")
+}

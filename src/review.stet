@@ -74,7 +74,7 @@ spec fn collar_of(clause: Clause, setting: Setting) -> Collar? {
 
   cap: Fraction? = if clause.cap is some(formula) { try number_of(formula, setting) } else { none }
   if floor is some(low) and cap is some(high) and not at_most(low, high) { return none }
-  Collar { floor, cap, carries_excess: clause.carries_excess }
+  Collar { floor, cap, excess: clause.excess }
 }
 
 pub fn hold(
@@ -129,7 +129,7 @@ pub fn hold(
     )
   }
 
-  collar = Collar { floor, cap, carries_excess: clause.carries_excess }
+  collar = Collar { floor, cap, excess: clause.excess }
   prove collar_of(clause, setting) == collar  // As for the change above.
   outcome = collar.apply(change, brought)
   exact_rent = changed(occasion.rent, outcome.applied)

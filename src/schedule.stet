@@ -23,7 +23,8 @@ pub fn build(lease: Lease, figures: Figures, until: Date? = none) -> Schedule {
   }
 
   // Over the lease, the tenant is never charged more points of increase than the clauses asked for.
-  // Where every cap carries its excess, each point that the landlord didn't get is still owed.
+  // Where every cap carries its excess and none is cleared, each point that the landlord didn't get
+  // is still owed.
   claim if succeeds { held_back(result.reviews).top >= 0 }
   claim if succeeds and keep_all_excess(result.reviews) {
     lead(held_back(result.reviews), balance(result.reviews)) == 0

@@ -101,13 +101,14 @@ def add_clause(rng, lease, number, drawer):
         rounding=(rng.choice(["0.01", "1", "25"]), rng.choice(list(MODES))),
     )
     clause.carries = basis == "change" and clause.cap is not None and rng.random() < 0.7
+    clause.excess = "carry excess forward" if clause.carries else rng.choice(["", "keep excess", "clear excess"])
     lease.reviews.update({day: clause for day in dates})
 
     statements = [
         f"{basis} {formula.text}",
         f"floor {clause.floor.text}" if clause.floor else "",
         f"cap {clause.cap.text}" if clause.cap else "",
-        "carry excess forward" if clause.carries else "",
+        clause.excess,
         "round rent to %s %s" % clause.rounding,
     ]
     rng.shuffle(statements)

@@ -75,7 +75,8 @@ class Review:
         self.floored = max(self.change, self.floor) if clause.floor else self.change
         owed = self.floored + (self.brought if clause.carries else 0)
         self.applied = min(owed, self.cap) if clause.cap else owed
-        self.carried = owed - self.applied if clause.carries else self.brought
+        self.cleared = self.brought if clause.excess == "clear excess" else 0
+        self.carried = owed - self.applied if clause.carries else self.brought - self.cleared
         self.new_rent = rounded(self.rent * (1 + self.applied), clause.rounding)
         if self.new_rent <= 0:
             seen["no rent is left"] += 1
@@ -83,7 +84,8 @@ class Review:
 
         seen[clause.basis] += 1
         seen["excess used"] += self.applied > self.floored
-        seen["excess passed over"] += self.brought > 0 and not clause.carries
+        seen["excess passed over"] += self.brought > 0 and not clause.excess
+        seen[f"{clause.basis} with {clause.excess}"] += self.brought > 0
 
 
 def model(lease):
@@ -176,4 +178,5 @@ assert all(seen[case] >= 20 for case in [
     "rejected", "a figure is a day late", "published on the day", "limits cross", "no rent is left",
     "change", "new rent", "excess used", "excess passed over", "a condition is True", "a condition is False",
     "several clauses", "uneven payment days", "stopped by a review", "a name is used again",
+    "change with keep excess", "change with clear excess", "new rent with keep excess", "new rent with clear excess",
 ]), seen

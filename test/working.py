@@ -61,9 +61,11 @@ def steps(review, unit):
             effect = f"with {percent_text(room)} of room under it" if room else "with no room under it"
         yield ["Cap", f"{equation(clause.cap, 'percentage', review.cap)}, {effect}"]
 
-    used = review.brought - review.carried
+    used = review.brought - review.cleared - review.carried
     if clause.carries or review.brought:
         movement = f"{percent_text(abs(used))} {'added' if used < 0 else 'used'}"
+        if review.cleared:
+            movement = f"{percent_text(review.cleared)} cleared"
         yield ["Excess", f"{percent_text(review.brought)} brought forward, {movement}, "
                          f"{percent_text(review.carried)} carried forward"]
 
