@@ -141,6 +141,15 @@ fn amounts(options: Str = "") -> Text {
   ended.stdout.lines()[1..].filter_map(row => row.cut_last(',').1).join(" ")
 }
 
+test "a new rent that meets a balance must say what becomes of it" with scenarios {
+  with_lease(carrying_into(catch_up), () => {
+    expect run_command("a.lease f.csv --csv") == rejection(
+      "a.lease:11:1: the review on 2023-01-01 sets a new rent while 6% of excess is carried; add 'clear excess' to drop it, or 'keep excess' to leave it for later reviews"
+    )
+    expect amounts("--until 2022-12-31") == "10000.00 10400.00"
+  })
+}
+
 test "'clear excess' lets a rent catch up, and then stay flat" with scenarios {
   with_lease(carrying_into("{catch_up} clear excess"), () => {
     expect amounts() == "10000.00 10400.00 11000.00 11000.00 11000.00"
