@@ -27,6 +27,11 @@ pub data Clause {
   cap: Formula?,
   excess: ExcessRule?,
   rounding: Rounding,
+} where not (basis is :new_rent(_) and excess == :carry)
+
+// Whether excess from before this clause's review must never be used after it.
+pub spec fn Clause.ends_excess(self) -> Bool {
+  @excess == :clear or (@basis is :new_rent(_) and @excess != :keep)
 }
 
 // A review can't be on the term's first day.

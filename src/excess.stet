@@ -31,6 +31,13 @@ spec fn drops_nothing(collar: Collar) -> Bool {
   collar.excess != :clear and (collar.cap is none or collar.excess == :carry)
 }
 
+// Whether these reviews apply no more than they ask for themselves. Unless they drop some excess,
+// the balance is just what they've held back.
+pub spec fn stand_alone(reviews: [Review]) -> Bool {
+  held_back(reviews).top >= 0
+    and (not keep_all_excess(reviews) or lead(held_back(reviews), balance(reviews)) == 0)
+}
+
 // Positive if `a` is the larger, and zero if they're equal.
 pub spec fn lead(a: Total, b: Total) -> Int { a.top * b.bottom - b.top * a.bottom }
 

@@ -2,7 +2,7 @@
 import time { Date }
 import ./calendar { Period }
 import ./evaluation { Occasion, has_no_late_figure }
-import ./excess { balance, held_back, keep_all_excess, lead }
+import ./excess { balance, held_back, keep_all_excess, lead, stand_alone }
 import ./figures { Figures }
 import ./fraction { Fraction, whole }
 import ./lease { Lease }
@@ -29,6 +29,8 @@ pub fn build(lease: Lease, figures: Figures, until: Date? = none) -> Schedule {
   claim if succeeds and keep_all_excess(result.reviews) {
     lead(held_back(result.reviews), balance(result.reviews)) == 0
   }
+
+  claim if succeeds { use_no_ended_excess(result.reviews, lease) }
 
   claim if fails { review.hold failed _ }
 
@@ -69,6 +71,7 @@ pub fn build(lease: Lease, figures: Figures, until: Date? = none) -> Schedule {
 
   reviews = hold_reviews(lease, review_count, figures)
   proof excess.balance_was_held_back(reviews)
+  proof ended_excess_is_gone(reviews, lease, figures)
   Schedule { payments: bill(lease, reviews, end), reviews, end }
 }
 
@@ -103,6 +106,28 @@ spec fn is_chain(reviews: [Review], start: Particulars) -> Bool {
 
 spec fn use_no_late_figure(reviews: [Review]) -> Bool {
   every held in reviews { has_no_late_figure(held.notes, held.occasion.date) }
+}
+
+// Whether no earlier excess is charged after a clause that ends it. The reviews that follow add up
+// as if the lease began there.
+spec fn use_no_ended_excess(reviews: [Review], lease: Lease) -> Bool {
+  reviews.size <= lease.reviews.size and every at in 0..reviews.size {
+    if lease.clauses[lease.reviews[at].clause].ends_excess() { stand_alone(reviews[at + 1..]) }
+  }
+}
+
+proof fn ended_excess_is_gone(reviews: [Review], lease: Lease, figures: Figures) {
+  require follow_the_lease(reviews, lease, figures)
+  claim use_no_ended_excess(reviews, lease)
+
+  prove every at in 0..reviews.size {
+    if lease.clauses[lease.reviews[at].clause].ends_excess() { stand_alone(reviews[at + 1..]) }
+  } by {
+    if lease.clauses[lease.reviews[at].clause].ends_excess() {
+      prove reviews[at].outcome.carried.top() == 0
+      excess.balance_was_held_back(reviews[at + 1..])
+    }
+  }
 }
 
 // Holds the lease's first `count` reviews.
