@@ -63,9 +63,12 @@ Rounding comes last, so it can take the rent past the floor or the cap by less t
 
 `change` applies to the current rent, so measure it from the previous review. To index from a fixed
 base, write `new rent start_rent * RPI[review_month - 2 months] / RPI[2021-03]`. That catches up by
-itself after a capped year, so it can't also `carry excess forward`. Nor does it clear the excess that
-another clause has carried. **A lease that both catches up and carries excess can charge the same
-increase twice,** and isn't refused.
+itself after a capped year, so it can't also `carry excess forward`.
+
+If a `new rent` review begins with a balance that another clause has carried, its clause has to say
+what becomes of it, or the lease is rejected. Write `clear excess` if the new rent already includes
+that increase, as it does when it catches up with an index. Write `keep excess` if the increase is
+still owed, as it may be after `new rent rent + 500`.
 
 ## Formulas
 

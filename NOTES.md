@@ -1,13 +1,6 @@
 # Notes
 
 ## Open questions about the spec
-- **Should carried excess lapse when a review catches up with the index?** Here it lasts until it's
-  used or the term ends, even past a `new rent`, and **that can charge one increase twice**. Say that
-  prices rise 10% and then stay flat. A 4% cap takes 10,000 to 10,400 and carries 6 points. Another
-  clause's `new rent`, indexed from `start_rent`, gives 11,000. The capped clause then uses its 6 points,
-  and reaches 11,668.80. A capped `change` that measures from a fixed base overshoots in the same way.
-  The excess could lapse at every `new rent`, but a landlord would then lose it at a fixed step such as
-  `new rent rent + 500`. Or a new statement could let each clause say, or such leases could be refused.
 - **May rounding take a rent past its cap or floor?** Here it may, by less than one rounding step.
   The cap and floor limit the percentage, and the rent is then rounded as the clause says. So with
   `floor 0%`, no change and rounding to the nearest 100, a rent of 10,040 falls to 10,000. Excess takes
@@ -21,7 +14,8 @@
    figure and both dates named.
 2. The change applied at a review is never above its cap or below its floor.
 3. Carried-forward excess is used only once, and only where a later review has room under its cap.
-   It leaves the balance only by being used or by `clear excess`.
+   It leaves the balance only by being used or by `clear excess`. It's never used after a `new rent`
+   review unless that clause says `keep excess` or the excess arose later.
 4. Money is exact. Nothing is rounded except where, and how, the lease says.
 5. Every day of the term is charged exactly once, at the rent in force on that day.
 6. The working shows the numbers that really produced each rent.
@@ -52,4 +46,5 @@ LANGUAGE.md gives the language's rules. Besides those:
   lone CR, rejects the lease, since that text would look as if it counted.
 - A `min` or `max` that lacks a space after a comma is rejected if one of its numbers could be several,
   as in `min(rent,rent+50,950)`. With the spaces there, `50,950` is always one number.
-- Only the first mistake is reported.
+- Only the first mistake is reported. A review's formulas are worked out before it's rejected for
+  saying nothing about its excess, so a late figure is always named.

@@ -32,6 +32,12 @@ A rejected lease prints no schedule, only the reason:
 The exit code is 1 if the lease or the figures are rejected, 2 for a wrong command line or a file
 that can't be read, and 3 if the output couldn't be written.
 
+## What it can't catch
+
+- **A carrying `change` that measures from a fixed base** can't be told from a right one, so it's
+  accepted, and can charge one price rise more than once. Measure a `change` from `previous_month`,
+  or use `new rent`. Likewise, `keep excess` is taken at its word, even on a rent that has caught up.
+
 ## What's proved, and what's only tested
 
 The proofs begin with the lease and the figures as they were read, and end with the schedule before
@@ -46,9 +52,11 @@ Proved:
   removing such figures makes no difference to the value of any formula at that review.
 - **Limits.** The percentage that's applied is never above the cap or below the floor.
 - **Excess** is used only by a clause that carries it, and then as far as there's room under its cap.
-  What's used leaves the balance. Added up over a lease, the percentages applied are never more than
-  the clauses asked for after their floors. If every cap carries its excess, the difference is exactly
-  the balance.
+  It leaves the balance only by being used or by `clear excess`. Added up over a lease, the percentages
+  applied are never more than the clauses asked for after their floors. If every cap carries its excess
+  and none is cleared, the difference is exactly the balance.
+- **Earlier excess** is never used after a `clear excess`, or after a `new rent` that doesn't say
+  `keep excess`. A `new rent` that meets a balance and says neither is rejected.
 - **Money.** Adding, subtracting, multiplying and dividing are exact. Rounding gives the multiple of
   its step that its mode calls for. Each new rent is the old one with the applied change, rounded once
   as its clause says, and is above zero.
@@ -58,12 +66,12 @@ Proved:
 - **Amounts.** Each payment is its days' exact share of its period's rent, rounded once as the lease
   says, and is due on the day that LANGUAGE.md gives.
 - **Rejections.** A lease that has been read is rejected only if a review has a formula with no value
-  (as with a late or missing figure, or a division by zero), has a floor above its cap, or would leave
-  no rent. Nothing goes to standard output until the whole schedule has been built.
+  (as with a late or missing figure, or a division by zero), is a `new rent` that says nothing about
+  the balance that it meets, has a floor above its cap, or would leave no rent.
+  Nothing goes to standard output until the whole schedule has been built.
 
 The rules on limits and excess are about percentages, and not about the rent that results. Rounding
-can still take a rent past a limit, and a lease can still ask for one price rise twice, by catching up
-with an index while it carries excess. [NOTES.md](NOTES.md) has an example of each.
+can still take a rent past a limit.
 
 Only tested:
 - Reading the command line, leases and figures, and passing them to the proved code.

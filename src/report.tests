@@ -13,7 +13,7 @@ test "the working and the payments" {
       change if rise > 0% then rise else 0%
       floor 1% cap 2% + 2% carry excess forward round rent to 1 up
     end
-    review on 2022-01-01 new rent 10,000 round rent to 0.01 down end
+    review on 2022-01-01 new rent 10,000 keep excess round rent to 0.01 down end
     review on 2023-07-01 change -1% / 3 floor 1% cap 2.5% carry excess forward round rent to 100 half up end
     """
 

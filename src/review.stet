@@ -46,8 +46,17 @@ pub spec fn Review.follows(
   number_of(clause.basis.formula(), setting) == @asked
     and change_of(clause, setting) == @change
     and collar_of(clause, setting) == @collar
+    and not leaves_excess_unsettled(clause, @brought)
     and @rounding == clause.rounding
     and @adds_up()
+}
+
+// Whether a `new rent` meets a balance, and says neither `keep excess` nor `clear excess`.
+spec fn leaves_excess_unsettled(clause: Clause, brought: Fraction) -> Bool {
+  clause.basis is :new_rent(_)
+    and brought.top() > 0
+    and clause.excess != :keep
+    and clause.excess != :clear
 }
 
 spec fn number_of(formula: Formula, setting: Setting) -> Fraction? {
@@ -92,10 +101,11 @@ pub fn hold(
       and result.rent.is_positive()
   }
 
-  // A review is rejected only if a formula has no value, its limits cross, or no rent would be
-  // left.
+  // A review is rejected only if a formula has no value, it leaves excess unsettled, its limits
+  // cross, or no rent would be left.
   spec setting = Setting { occasion, figures, definitions }
   claim if fails
+      and not leaves_excess_unsettled(clause, brought)
       and change_of(clause, setting) is some(change)
       and collar_of(clause, setting) is some(collar) {
     not clause.rounding.apply(changed(occasion.rent, collar.apply(change, brought).applied))
@@ -122,6 +132,15 @@ pub fn hold(
 
   floor = limit(edit evaluation, clause.floor)
   cap = limit(edit evaluation, clause.cap)
+
+  // This comes after the formulas, so that a late figure is always named.
+  if clause.basis is :new_rent(_) and clause.excess is none and brought.is_positive() {
+    fail evaluation.rejection(
+      clause.at,
+      "sets a new rent while {brought.percent_text()} of excess is carried; add 'clear excess' to drop it, or 'keep excess' to leave it for later reviews",
+    )
+  }
+
   if floor is some(low) and cap is some(high) and low.is_above(high) {
     fail evaluation.rejection(
       clause.at,

@@ -38,6 +38,26 @@ test "a clause that doesn't carry leaves the excess for one that does" {
     == "10000 10500 10500 10710 10710"
 }
 
+// Carries 2 points in 2021, and has room for them in 2023.
+const two_points = "review on 2021-01-01, 2023-01-01 change if review_number = 1 then 7% else 0% cap 5% carry excess forward round rent to 1 up end"
+
+test "a new rent needn't mention excess that's been used up" {
+  expect amounts("{two_points} review on 2024-01-01 new rent 12,000 round rent to 1 up end")
+    == "10000 10500 10500 10710 12000"
+}
+
+test "a new rent that meets a balance is rejected even if nothing later could use it" {
+  expect amounts(
+    "{two_points.replace(", 2023-01-01", "")} review on 2024-01-01 new rent rent round rent to 1 up end"
+  ).starts_with("the review on 2024-01-01 sets a new rent while 2% of excess is carried")
+}
+
+test "a late figure is named even where a new rent meets a balance" {
+  late = each("new rent CPI[2023-12]", "new rent rent cap growth(from 100 to CPI[2023-12])")
+  expect amounts("{two_points} review on 2022-01-01 {late} round rent to 1 up end")
+    == "the review on 2022-01-01 needs CPI for 2023-12, which wasn't published until 2024-01-17"
+}
+
 test "a new rent is held to the floor and the cap too" {
   expect yearly("new rent start_rent * CPI[review_month - 2 months] / 100 floor 0% cap 5%")
     == "10000 10500 11025 11576 11576"

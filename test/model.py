@@ -66,6 +66,11 @@ class Review:
         self.asked = clause.formula.value(self)
         self.change = self.asked if clause.basis == "change" else self.asked / self.rent - 1
         self.floor, self.cap = (limit and limit.value(self) for limit in [clause.floor, clause.cap])
+        if clause.basis == "new rent" and self.brought > 0 and not clause.excess:
+            seen["a new rent leaves excess unsettled"] += 1
+            raise Rejected(
+                f"sets a new rent while {percent_text(self.brought)} of excess is carried; "
+                "add 'clear excess' to drop it, or 'keep excess' to leave it for later reviews", clause.opening)
         if clause.floor and clause.cap and self.floor > self.cap:
             seen["limits cross"] += 1
             raise Rejected(
@@ -179,4 +184,5 @@ assert all(seen[case] >= 20 for case in [
     "change", "new rent", "excess used", "excess passed over", "a condition is True", "a condition is False",
     "several clauses", "uneven payment days", "stopped by a review", "a name is used again",
     "change with keep excess", "change with clear excess", "new rent with keep excess", "new rent with clear excess",
+    "a new rent leaves excess unsettled",
 ]), seen
