@@ -197,6 +197,45 @@ test "a change can clear excess too, and uses none of it" with scenarios {
   })
 }
 
+test "the working warns when rounding takes a rent past a limit" with scenarios {
+  source = opening_until(2024, "10,040") + """
+    review on 2022-01-01, 2023-01-01
+      change if review_number = 1 then 0.05% else 10%
+      floor 0% cap 3.5% round rent to 100 half up
+    end
+    review on 2024-01-01 change 10% cap 3.3333% round rent to 0.01 up end
+    """
+
+  with_lease(source, () => {
+    expect amounts() == "10040.00 10000.00 10400.00 10746.67"
+
+    ended = run_command("a.lease")
+    expect ended.exit_code == 0 and ended.stderr == ""
+    expect ended.stdout.contains("""
+        Applied    0.05%, so 10,040.00 x 100.05% = 10,045.02
+        New rent   10,000.00 per year, rounded to 100 half up
+        Warning    rounding takes the rent 40.00 below its floor
+
+      Review 2 on 2023-01-01
+        Condition  review_number = 1: no
+        Change     if review_number = 1 then 0.05% else 10% = 10%
+        Floor      0%, not needed
+        Cap        3.5%, exceeded by 6.5%
+        Applied    3.5%, so 10,000.00 x 103.5% = 10,350.00
+        New rent   10,400.00 per year, rounded to 100 half up
+        Warning    rounding takes the rent 50.00 above its cap
+
+      Review 3 on 2024-01-01
+        Change    10%
+        Cap       3.3333%, exceeded by 6.6667%
+        Applied   3.3333%, so 10,400.00 x 103.3333% = 10,746.6632
+        New rent  10,746.67 per year, rounded to 0.01 up
+
+      Payments, each rounded to 0.01 half up
+      """)
+  })
+}
+
 test "a wrong command line or an unreadable file" with scenarios {
   with_examples(() => {
     expect run_command("shop.lease x")
