@@ -98,7 +98,7 @@ def add_clause(rng, lease, number, drawer):
         formula=formula,
         floor=limit("-1%", "0%", "1%"),
         cap=limit("1%", "2.5%", "4%"),
-        rounding=(rng.choice(["0.01", "1", "25"]), rng.choice(list(MODES))),
+        rounding=(rng.choice(["0.01", "1", "25", "250"]), rng.choice(list(MODES))),
     )
     clause.carries = basis == "change" and clause.cap is not None and rng.random() < 0.7
     clause.excess = "carry excess forward" if clause.carries else rng.choice(["", "keep excess", "clear excess"])

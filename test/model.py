@@ -87,6 +87,17 @@ class Review:
             seen["no rent is left"] += 1
             raise Rejected(f"gives a rent of {money_text(self.new_rent)}, but a rent must be above zero", clause.opening)
 
+        # How far the rounded rent is beyond each limit, whether or not that limit altered the change.
+        gaps = {}
+        if clause.floor:
+            gaps["below its floor"] = self.rent * (1 + self.floor) - self.new_rent
+        if clause.cap:
+            gaps["above its cap"] = self.new_rent - self.rent * (1 + self.cap)
+        self.warnings = {where: gap for where, gap in gaps.items() if gap >= Fraction("0.01")}
+        seen.update(self.warnings.keys())
+        seen["past a limit by less than 0.01"] += any(0 < gap < Fraction("0.01") for gap in gaps.values())
+        seen["past a limit that wasn't needed"] += bool(self.warnings) and self.applied not in [self.floor, self.cap]
+
         seen[clause.basis] += 1
         seen["excess used"] += self.applied > self.floored
         seen["excess passed over"] += self.brought > 0 and not clause.excess
@@ -185,4 +196,5 @@ assert all(seen[case] >= 20 for case in [
     "several clauses", "uneven payment days", "stopped by a review", "a name is used again",
     "change with keep excess", "change with clear excess", "new rent with keep excess", "new rent with clear excess",
     "a new rent leaves excess unsettled",
+    "below its floor", "above its cap", "past a limit by less than 0.01", "past a limit that wasn't needed",
 ]), seen

@@ -74,3 +74,5 @@ def steps(review, unit):
         applied = f"{percent_text(review.floored)} + {percent_text(used)} = {applied}"
     yield ["Applied", f"{applied}, so {before} x {percent_text(factor)} = {money_text(review.rent * factor)}"]
     yield ["New rent", f"{money_text(review.new_rent)} per {unit}, rounded to %s %s" % clause.rounding]
+    for where, gap in review.warnings.items():
+        yield ["Warning", f"rounding takes the rent {money_text(gap)} {where}"]
