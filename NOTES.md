@@ -1,10 +1,6 @@
 # Notes
 
 ## Open questions about the spec
-- **May rounding take a rent past its cap or floor?** Here it may, by less than one rounding step.
-  The cap and floor limit the percentage, and the rent is then rounded as the clause says. So with
-  `floor 0%`, no change and rounding to the nearest 100, a rent of 10,040 falls to 10,000. Excess takes
-  no account of rounding either. The alternative is to round toward the limit that would be passed.
 - **Should a computed number have a size limit?** Here it has none. The mistaken clause
   `change growth(from start_rent to rent) + 3%` squares the rent each year. Over 30 years it runs for
   about 20 seconds, and much longer for each year after that.
@@ -18,7 +14,8 @@
    review unless that clause says `keep excess` or the excess arose later.
 4. Money is exact. Nothing is rounded except where, and how, the lease says.
 5. Every day of the term is charged exactly once, at the rent in force on that day.
-6. The working shows the numbers that really produced each rent.
+6. The working shows the numbers that really produced each rent. It warns exactly when rounding takes
+   a rent 0.01 or more past a limit.
 7. A lease or a figures file with a mistake gives an error that says where, and no schedule.
 
 ## Other rules that a user would notice
@@ -30,6 +27,7 @@ LANGUAGE.md gives the language's rules. Besides those:
   not 1.06 / 1.04.
 - The floor comes before carried excess. With a change of -1%, a floor of 1%, a cap of 4% and 2 points
   carried, the rent rises by 3%.
+- A rent that rounding takes past a limit stands, and excess takes no account of it.
 - `previous_month` is the last review of any clause, even one that uses no index.
 - A day that a month doesn't have, such as the 31st, means that month's last day.
 - A term's last day is billed even when it's such a clipped payment day. A term from 2020-02-29 to

@@ -51,6 +51,8 @@ Proved:
 - **Late figures.** A review that needs a figure published after its date is rejected. Changing or
   removing such figures makes no difference to the value of any formula at that review.
 - **Limits.** The percentage that's applied is never above the cap or below the floor.
+- **Warnings.** The amount for a warning is found exactly when the rounded rent is 0.01 or more past
+  the old rent changed by a limit, and is the exact difference. Printing it is only tested.
 - **Excess** is used only by a clause that carries it, and then as far as there's room under its cap.
   It leaves the balance only by being used or by `clear excess`. Added up over a lease, the percentages
   applied are never more than the clauses asked for after their floors. If every cap carries its excess
@@ -71,7 +73,7 @@ Proved:
   Nothing goes to standard output until the whole schedule has been built.
 
 The rules on limits and excess are about percentages, and not about the rent that results. Rounding
-can still take a rent past a limit.
+can still take a rent past a limit, and the working then has a `Warning` line.
 
 Only tested:
 - Reading the command line, leases and figures, and passing them to the proved code.

@@ -77,6 +77,18 @@ pub proof fn product_is_exact(
   claim product.equals(a_top * b_top, a_bottom * b_bottom)
 }
 
+// A difference doesn't depend on how the part that's taken away is written.
+pub proof fn difference_is_exact(
+  difference: Fraction,
+  a: Fraction,
+  b: Fraction,
+  b_top: Int,
+  b_bottom: Int,
+) {
+  require is_sum(a, difference, b), b.equals(b_top, b_bottom)
+  claim difference.equals(a.top() * b_bottom - b_top * a.bottom(), a.bottom() * b_bottom)
+}
+
 pub fn whole(n: Int) -> Fraction {
   claim result.top() == n and result.bottom() == 1
 

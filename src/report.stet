@@ -7,6 +7,7 @@ import ./evaluation { Note }
 import ./expression { Formula }
 import ./fraction { Fraction, whole }
 import ./lease { Lease }
+import ./overshoot
 import ./payments { Payment, Terms }
 import ./review { Review }
 import ./schedule { Schedule }
@@ -77,7 +78,13 @@ fn working(clause: Clause, held: Review, terms: Terms) -> List<List<Text>> {
       "{held.rent.money_text()} per {terms.unit.name}, rounded {held.rounding.text()}",
     )
   )
+  if overshoot.below_floor(held) is some(gap) { steps.push(warning(gap, "below its floor")) }
+  if overshoot.above_cap(held) is some(gap) { steps.push(warning(gap, "above its cap")) }
   steps
+}
+
+fn warning(gap: Fraction, side: Str) -> List<Text> {
+  step("Warning", "rounding takes the rent {gap.money_text()} {side}")
 }
 
 fn note_step(note: Note) -> List<Text> {

@@ -48,6 +48,7 @@ test "the working and the payments" {
       Excess    2% brought forward, 1.5% used, 0.5% carried forward
       Applied   1% + 1.5% = 2.5%, so 10,000.00 x 102.5% = 10,250.00
       New rent  10,300.00 per year, rounded to 100 half up
+      Warning   rounding takes the rent 50.00 above its cap
 
     Payments, each rounded to 0.01 half up
       Due         From        To               Rent     Amount  Part period
@@ -70,4 +71,21 @@ test "a change that's exactly the cap leaves no room" {
 test "with no balance to keep or clear, there's no Excess line" {
   statements = "{each("change 9% cap 4%", "new rent 5")} {each("keep excess", "clear excess")}"
   expect not reported("review on 2021-01-01 {statements} round rent to 1 up end").contains("Excess")
+}
+
+test "a warning begins at exactly 0.01, and gives the exact difference" {
+  (statements, expected) = each(
+    ("change 0% floor 0.0001% round rent to 1 down", "0.01 below its floor"),
+    ("change 0% floor 0.000099% round rent to 1 down", ""),
+    ("change 1% cap 0.9999% round rent to 1 up", "0.01 above its cap"),
+    ("change 1% cap 0.999901% round rent to 1 up", ""),
+    ("change 1% cap 1% / 3 round rent to 100 up", "66.666666… above its cap"),
+    ("new rent 9,400 floor -6.00005% round rent to 4,000 down", "1,399.995 below its floor"),
+    ("change 1% floor 0% cap 2% round rent to 1 up", ""),
+    ("change 1% round rent to 4,000 {each("up", "down")}", ""),
+  )
+
+  shown = reported("review on 2021-01-01 {statements} end")
+  expect shown.lines().filter_map(line => line.cut_text("rounding takes the rent ").1).join("; ")
+    == expected
 }

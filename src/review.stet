@@ -182,7 +182,7 @@ pub fn hold(
   }
 }
 
-fn changed(rent: Fraction, change: Fraction) -> Fraction {
+pub fn changed(rent: Fraction, change: Fraction) -> Fraction {
   claim result.equals(
     rent.top() * (change.bottom() + change.top()),
     rent.bottom() * change.bottom(),
