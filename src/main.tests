@@ -236,6 +236,22 @@ test "the working warns when rounding takes a rent past a limit" with scenarios 
   })
 }
 
+test "a clause that keeps squaring the rent is rejected" with scenarios {
+  source = opening_until(2060) + """
+    review every year from 2022-01-01
+      change growth(from start_rent to rent) + 3%
+      round rent to 0.01 half up
+    end
+    """
+
+  with_lease(source, () => {
+    expect run_command("a.lease --until 2033-12-31").exit_code == 0
+    expect run_command("a.lease {each("--until 2034-01-01", "")}") == rejection(
+      "a.lease:5:1: the review on 2034-01-01 gives a rent with more than 100 digits before the point"
+    )
+  })
+}
+
 test "a wrong command line or an unreadable file" with scenarios {
   with_examples(() => {
     expect run_command("shop.lease x")
