@@ -1,4 +1,5 @@
 // Holds one review: works out its clause, applies the floor and the cap, and rounds the new rent.
+import big
 import ./clause { Clause }
 import ./collar { Collar, Outcome }
 import ./evaluation { Evaluation, Note, Occasion, has_no_late_figure }
@@ -59,6 +60,9 @@ spec fn leaves_excess_unsettled(clause: Clause, brought: Fraction) -> Bool {
     and clause.excess != :clear
 }
 
+// Whether it has more than 100 digits before the point.
+pub spec fn is_runaway(rent: Fraction) -> Bool { rent.top() >= big.power(10, 100) * rent.bottom() }
+
 spec fn number_of(formula: Formula, setting: Setting) -> Fraction? {
   some(:number(number)) = setting.value(formula.expr) else return none
   number
@@ -99,6 +103,7 @@ pub fn hold(
       and has_no_late_figure(result.notes, occasion.date)
       and result.follows(clause, figures, definitions)
       and result.rent.is_positive()
+      and not is_runaway(result.rent)
   }
 
   // A review is rejected only if a formula has no value, it leaves excess unsettled, its limits
