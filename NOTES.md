@@ -1,9 +1,7 @@
 # Notes
 
 ## Open questions about the spec
-- **Should a computed number have a size limit?** Here it has none. The mistaken clause
-  `change growth(from start_rent to rent) + 3%` squares the rent each year. Over 30 years it runs for
-  about 20 seconds, and much longer for each year after that.
+None.
 
 ## Rules that must always hold
 1. No rent depends on a figure published after its review date. Such a clause is rejected, with the
@@ -22,6 +20,8 @@
 LANGUAGE.md gives the language's rules. Besides those:
 - A review must fall after the term's first day and within the term, and no two may share a date.
 - A rent must stay above zero, so there are no rent-free periods.
+- A review whose rounded rent has more than 100 digits before the point is rejected. The starting
+  rent isn't held to that.
 - A review whose floor is above its cap is rejected.
 - Excess is in percentage points and doesn't compound. So 6% against a 4% cap carries 2 points, and
   not 1.06 / 1.04.

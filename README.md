@@ -37,6 +37,9 @@ that can't be read, and 3 if the output couldn't be written.
 - **A carrying `change` that measures from a fixed base** can't be told from a right one, so it's
   accepted, and can charge one price rise more than once. Measure a `change` from `previous_month`,
   or use `new rent`. Likewise, `keep excess` is taken at its word, even on a rent that has caught up.
+- **Huge numbers.** A review whose rounded rent has more than 100 digits before the point is rejected.
+  Other computed numbers have no limit, so named values that keep squaring one another, for example,
+  can still take all of the time or memory that there is.
 
 ## What's proved, and what's only tested
 
@@ -61,7 +64,7 @@ Proved:
   `keep excess`. A `new rent` that meets a balance and says neither is rejected.
 - **Money.** Adding, subtracting, multiplying and dividing are exact. Rounding gives the multiple of
   its step that its mode calls for. Each new rent is the old one with the applied change, rounded once
-  as its clause says, and is above zero.
+  as its clause says. It's above zero, and has at most 100 digits before the point.
 - **Days.** The payments cover each day of the term exactly once, at the rent in force on that day.
   A payment period runs from one payment day to the next, and is cut only by a review or by the
   term's start or end. `--until` leaves out just the reviews and payments that begin after its day.
@@ -69,8 +72,8 @@ Proved:
   says, and is due on the day that LANGUAGE.md gives.
 - **Rejections.** A lease that has been read is rejected only if a review has a formula with no value
   (as with a late or missing figure, or a division by zero), is a `new rent` that says nothing about
-  the balance that it meets, has a floor above its cap, or would leave no rent.
-  Nothing goes to standard output until the whole schedule has been built.
+  the balance that it meets, has a floor above its cap, or would leave no rent or one of more than
+  100 digits. Nothing goes to standard output until the whole schedule has been built.
 
 The rules on limits and excess are about percentages, and not about the rent that results. Rounding
 can still take a rent past a limit, and the working then has a `Warning` line.
@@ -81,7 +84,7 @@ Only tested:
   payment days a lease's words give.
 - Finding a date's month and moving a month, which the proofs leave to Stet's library.
 - All that's printed: the working, the payments' table and CSV, and each error's words and place.
-- That a run finishes, and doesn't crash. A clause that keeps squaring the rent may never finish.
+- That a run finishes, and doesn't crash.
 
 test/model.py compares the CSV, every line of the working and each rejection with a separate
 day-by-day model on 1,600 random leases. They have up to four clauses, random formulas and every way

@@ -163,6 +163,12 @@ pub fn Fraction.is_positive(self) -> Bool {
   @numerator.compare(Integer.from_int(0)) > 0
 }
 
+pub fn Fraction.reaches_power_of_ten(self, exponent: Size) -> Bool {
+  claim result == (@top() >= big.power(10, exponent) * @bottom())
+
+  @numerator.compare(Integer.from_int(10).pow(exponent).mul(@denominator)) >= 0
+}
+
 // Returns how many whole times `step` goes into this number, rounded as `mode` says.
 pub fn Fraction.in_steps(self, step: Fraction, mode: Round) -> Fraction {
   require step.is_positive()

@@ -9,6 +9,9 @@ import ./fraction { Fraction, at_most, whole }
 import ./meaning { Setting }
 import ./rounding { Rounding }
 
+// Stops a mistaken clause that keeps multiplying the rent by itself.
+const max_rent_digits = 100
+
 // A new rent, and every number that went into it. The working is printed from these. Only `hold`
 // makes one, so its claims are true of every review.
 pub type Review {
@@ -107,14 +110,14 @@ pub fn hold(
   }
 
   // A review is rejected only if a formula has no value, it leaves excess unsettled, its limits
-  // cross, or no rent would be left.
+  // cross, or the rent would be nothing or a runaway.
   spec setting = Setting { occasion, figures, definitions }
   claim if fails
       and not leaves_excess_unsettled(clause, brought)
       and change_of(clause, setting) is some(change)
       and collar_of(clause, setting) is some(collar) {
-    not clause.rounding.apply(changed(occasion.rent, collar.apply(change, brought).applied))
-      .is_positive()
+    rounded = clause.rounding.apply(changed(occasion.rent, collar.apply(change, brought).applied))
+    not rounded.is_positive() or is_runaway(rounded)
   }
 
   // A `new rent` that has no limits is the rent that the tenant gets, but for rounding.
@@ -170,6 +173,13 @@ pub fn hold(
     fail evaluation.rejection(
       clause.at,
       "gives a rent of {rent.money_text()}, but a rent must be above zero",
+    )
+  }
+
+  if rent.reaches_power_of_ten(max_rent_digits) {
+    fail evaluation.rejection(
+      clause.at,
+      "gives a rent with more than {max_rent_digits} digits before the point",
     )
   }
 

@@ -76,6 +76,27 @@ test "a review that makes no sense is rejected" {
     == "the review on 2021-01-01 gives a rent of 0.00, but a rent must be above zero"
 }
 
+test "a rounded rent may have 100 digits before the point, and no more" {
+  nines = "9".repeat(100)
+  expect amounts("review on 2024-01-01 new rent {nines}.99 round rent to 0.01 up end")
+    == "10000 10000 10000 10000 {nines}.99"
+
+  // Rounding takes the first past the limit, and the second doesn't need it.
+  expect amounts(
+    "review on 2024-01-01 new rent {nines}{each(".991", " + 1")} round rent to 0.01 up end"
+  ) == "the review on 2024-01-01 gives a rent with more than 100 digits before the point"
+}
+
+test "other numbers may have more than 100 digits" {
+  huge = "1{"0".repeat(150)}"
+  expect yearly("new rent {huge} cap 10%") == "10000 11000 12100 13310 14641"
+  expect yearly("change 100% * {huge} cap 10% carry excess forward")
+    == "10000 11000 12100 13310 14641"
+
+  parsed = lease.parse(opening.replace("10,000", huge))
+  expect build(parsed, Figures.empty()).payments[0].amount.text() == huge
+}
+
 test "a late figure is rejected wherever the clause needs it" {
   late = "growth(from 100 to CPI[2023-12])"
   statements =

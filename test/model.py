@@ -86,6 +86,8 @@ class Review:
         if self.new_rent <= 0:
             seen["no rent is left"] += 1
             raise Rejected(f"gives a rent of {money_text(self.new_rent)}, but a rent must be above zero", clause.opening)
+        if len(str(int(self.new_rent))) > 100:
+            raise Rejected("gives a rent with more than 100 digits before the point", clause.opening)
 
         # How far the rounded rent is beyond each limit, whether or not that limit altered the change.
         gaps = {}
