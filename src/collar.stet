@@ -95,6 +95,7 @@ pub fn Collar.apply(self, change: Fraction, brought: Fraction) -> Outcome {
 
   // Excess only adds to the change, so the floor still holds.
   prove if @floor is some(floor) { at_most(floor, applied) } by {
+    // The floor is at most `floored`, which is at most `applied`.
     if @floor is some(floor) { fraction.at_most_is_transitive(floor, floored, applied) }
   }
 

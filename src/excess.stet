@@ -103,6 +103,7 @@ proof fn one_review(collar: Collar, change: Fraction, brought: Fraction, outcome
   } else if collar.excess == :carry {
     banking_drops_nothing(brought, outcome)
   } else {
+    // The last case: a cap that doesn't carry drops the change above it.
     capping_adds_nothing(brought, outcome)
   }
 }

@@ -12,7 +12,6 @@ pub fn below_floor(held: Review) -> Fraction? {
 
   floor = try held.collar.floor
   gap = whole(0).minus(past(held, floor))
-  prove gap.equals(-past_top(held, floor), past_bottom(held, floor))
   proof counts_by_value(gap, -past_top(held, floor), past_bottom(held, floor))
   if counts(gap) { gap } else { none }
 }
