@@ -57,13 +57,16 @@ DATE` or `every 6 months from DATE to DATE`. With no `to`, a series runs to the 
 
 In whatever order they're written, a review applies the floor, then the cap, then as much carried
 excess as fits under the cap, and then rounds. Excess is kept in percentage points, in one balance for
-the lease. A clause without `carry excess forward` neither adds to that balance nor uses it. A clause may
-have only one of `carry excess forward`, `keep excess` and `clear excess`.
+the lease. A clause without `carry excess forward` neither adds to that balance nor uses it. A clause
+may have only one of `carry excess forward`, `keep excess` and `clear excess`.
+
 Rounding comes last, so it can take the rent past the floor or the cap by less than one step. If
 the rent is then 0.01 or more below the old rent changed by the floor, or above the old rent changed
 by the cap, that review's working ends with a line such as this. `--csv` doesn't show it.
 
     Warning   rounding takes the rent 40.00 below its floor
+
+A review whose rounded rent has more than 100 digits before the point rejects the lease.
 
 `change` applies to the current rent, so measure it from the previous review. To index from a fixed
 base, write `new rent start_rent * RPI[review_month - 2 months] / RPI[2021-03]`. That catches up by

@@ -20,8 +20,7 @@ None.
 LANGUAGE.md gives the language's rules. Besides those:
 - A review must fall after the term's first day and within the term, and no two may share a date.
 - A rent must stay above zero, so there are no rent-free periods.
-- A review whose rounded rent has more than 100 digits before the point is rejected. The starting
-  rent isn't held to that.
+- The limit of 100 digits is on a review's rent. The starting rent may be larger.
 - A review whose floor is above its cap is rejected.
 - Excess is in percentage points and doesn't compound. So 6% against a 4% cap carries 2 points, and
   not 1.06 / 1.04.

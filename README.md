@@ -73,7 +73,8 @@ Proved:
 - **Rejections.** A lease that has been read is rejected only if a review has a formula with no value
   (as with a late or missing figure, or a division by zero), is a `new rent` that says nothing about
   the balance that it meets, has a floor above its cap, or would leave no rent or one of more than
-  100 digits. Nothing goes to standard output until the whole schedule has been built.
+  100 digits.
+- **Output.** Nothing goes to standard output until the whole schedule has been built.
 
 The rules on limits and excess are about percentages, and not about the rent that results. Rounding
 can still take a rent past a limit, and the working then has a `Warning` line.
