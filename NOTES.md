@@ -15,6 +15,11 @@ None.
 6. The working shows the numbers that really produced each rent. It warns exactly when rounding takes
    a rent 0.01 or more past a limit.
 7. A lease or a figures file with a mistake gives an error that says where, and no schedule.
+8. Nothing that depends on an estimate is shown as firm. The firm reviews and payments are the same
+   whatever rates are assumed.
+9. An estimate never replaces a figure in the file, and never lets a review rest on anything published
+   or expected after its date.
+10. Without `--assume`, nothing is estimated, and the schedule says nothing of forecasts.
 
 ## Other rules that a user would notice
 LANGUAGE.md gives the language's rules. Besides those:
@@ -36,7 +41,16 @@ LANGUAGE.md gives the language's rules. Besides those:
 - Two figures for one index and month are refused, even if one is a revision.
 - An index's name must match the figures file exactly. The file's columns may be in any order, and
   extra ones are ignored. Each of the four that matter may appear only once.
-- A missing figure rejects the lease. No other month's figure is used in its place.
+- A missing figure rejects the lease, unless it's for a month after the latest of an index that has an
+  `--assume`. No other month's figure is used in its place.
+- An index's latest month is the last that the file measures, whenever it was published. So if that
+  figure is too late for a review, so is every estimate, and none is made from an earlier figure.
+- A rate in `--assume` is plain digits and `%`, with a point or a minus sign if needed, and no spaces,
+  plus sign or thousands commas. The index's name is all that comes before the last `=`.
+- A malformed or repeated `--assume` is reported before any file is read.
+- A forecast review's working cuts values short, but quotes the clause's formulas and rounding step in
+  full. The `Assumed` lines, the payments and a rejection's message aren't cut short either.
+- A rejection in a forecast rejects the whole lease, firm part included. `--until` stops before it.
 - The term must be within the years 1 to 9998, a number may have 5,000 digits, and a formula may be
   200 steps deep, counting the named values that it uses.
 - A comment ends at LF or CR LF. One that has more text after another kind of line break, such as a
