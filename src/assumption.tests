@@ -1,0 +1,41 @@
+// Gives each index and its rates, or else why they're refused.
+fn understood(values: [Text]) -> Text {
+  assumptions = read_all(values) catch e { return e.message }
+  assumptions
+    .map(one => "{one.index} {one.rates.map(rate => rate.percent_text()).join(" ")}")
+    .join("; ")
+}
+
+test "each index has its own rates, in the order given" {
+  expect understood(["RPI=4%,3%,2.50%", "CPI-U=0%,-0.5%"]) == "RPI 4% 3% 2.5%; CPI-U 0% -0.5%"
+  expect understood(["All items, 2015=100=3%"]) == "All items, 2015=100 3%"
+}
+
+test "a value needs an index and its rates" {
+  value = each("", "RPI", "3%", "=3%")
+  expect understood([value])
+    == "--assume '{value}': expected an index and its yearly rates, such as RPI=3% or RPI=4%,3%"
+}
+
+test "a malformed rate is quoted" {
+  rate = each("", "3", "%", "-%", "3%%", "--3%", "+3%", " 3%", "3 %", ".5%", "1e1%", "three%")
+  value = each("RPI={rate}", "RPI=4%,{rate}", "RPI={rate},4%")
+  expect understood([value])
+    == "--assume '{value}': expected a rate such as 2.5%, but found '{rate}'"
+}
+
+test "a decimal comma isn't taken for two rates" {
+  expect understood(["RPI=2,5%"]).ends_with("but found '2'")
+}
+
+test "a rate must be above -100%" {
+  expect understood(["RPI=-99.999%,1000%"]) == "RPI -99.999% 1000%"
+
+  rate = each("-100%", "-100.0%", "-250%")
+  expect understood(["RPI=3%,{rate}"])
+    == "--assume 'RPI=3%,{rate}': a rate must be above -100%, but found '{rate}'"
+}
+
+test "an index can't be given twice, even at the same rate" {
+  expect understood(["RPI=3%", "CPI=2%", "RPI=3%"]) == "--assume 'RPI=3%': 'RPI' is given twice"
+}
