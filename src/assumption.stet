@@ -7,6 +7,14 @@ pub data Assumption { index: Text, rates: List<Rate> } where rates.size > 0
 // A fall of 100% or more would leave an index at zero or below.
 pub type Rate = Fraction where it.is_above(whole(-1))
 
+// The index's value this many months after it stood at `latest`. Whole years compound, and the
+// months that remain get their share of the next year's rate.
+pub fn Assumption.value_after(self, latest: Fraction, months: Size) -> Fraction {
+  years = months / 12
+  part_year = @rates[min(years, @rates.size - 1)].times(ratio(months % 12, 12))
+  latest.times(whole(1).plus(part_year)).times(fraction.compounded(@rates, years))
+}
+
 pub data BadAssumption { message: Text }
 
 // Reads the value of each `--assume`, and keeps their order.

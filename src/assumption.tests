@@ -39,3 +39,22 @@ test "a rate must be above -100%" {
 test "an index can't be given twice, even at the same rate" {
   expect understood(["RPI=3%", "CPI=2%", "RPI=3%"]) == "--assume 'RPI=3%': 'RPI' is given twice"
 }
+
+fn from_200(rates: Str, months: Size) -> Text {
+  read("RPI={rates}").value_after(whole(200), months).text()
+}
+
+test "whole years compound, and the months that remain don't" {
+  expect [1, 11, 12, 15, 24].map(months => from_200("6%", months))
+    == ["201", "211", "212", "215.18", "224.72"]
+}
+
+test "each year has its own rate, and the last goes on" {
+  expect [6, 12, 18, 24, 30, 36, 48].map(months => from_200("4%,0%,-50%", months))
+    == ["204", "208", "208", "208", "156", "104", "52"]
+}
+
+test "nothing is rounded" {
+  expect read("RPI=1%").value_after(whole(200), 1) == ratio(1201, 6)
+  expect from_200("2.55%", 48) == "221.1936496650125"
+}

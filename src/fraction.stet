@@ -180,6 +180,23 @@ pub fn Fraction.in_steps(self, step: Fraction, mode: Round) -> Fraction {
   Fraction { numerator: count else panic("a step isn't zero"), denominator: Integer.from_int(1) }
 }
 
+// What 1 grows to over these years, at each rate in turn and then at the last for the rest. It's
+// put in lowest terms only once, since doing that for each year would make a long forecast slow.
+pub fn compounded(rates: [Fraction], years: Size) -> Fraction {
+  require rates.size > 0
+
+  listed = min(years, rates.size - 1)
+  last = rates[rates.size - 1]
+  var top = last.denominator.add(last.numerator).pow(years - listed)
+  var bottom = last.denominator.pow(years - listed)
+  for rate in rates[..listed] {
+    top = top.mul(rate.denominator.add(rate.numerator))
+    bottom = bottom.mul(rate.denominator)
+  }
+
+  reduced(top, bottom)
+}
+
 // Reads plain digits with an optional decimal point between them, such as 290.6.
 pub fn read(text: Str) -> Fraction? {
   (units, after_point) = text.cut('.')
