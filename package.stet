@@ -5,3 +5,4 @@ limits src/main.stet
   may read args
   only src/main may use files
   only src/evaluation may use src/figures.Figures.for_review
+  only src/evaluation may use src/figures.Figures.estimate_for_review

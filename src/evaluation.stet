@@ -144,7 +144,9 @@ fn Evaluation.figure(edit self, at: Size, index: Text, month: YearMonth) -> Frac
   figure = @figures.for_review(index, month, @occasion.date) catch e {
     reason = match e {
       :too_late(late) => "which wasn't published until {late.published}"
-      :missing if @figures.has_index(index) =>
+      :expected_too_late(some(day)) => "which isn't expected until {day}"
+      :expected_too_late(none) => "which isn't expected until after 9999-12-31"
+      :missing if @figures.latest_month(index) is not none =>
         "which isn't among the figures; add it, or stop earlier with --until"
       :missing => "but there are no figures for {index}"
     }

@@ -1,14 +1,25 @@
-// The index figures that the user supplies. They're private to this module, so the only way to get
-// one is to say which review it's for.
+// The index figures that the user supplies, and estimates of later ones. They're private to this
+// module, so the only way to get one is to say which review it's for.
 import csv
 import time { Date, YearMonth }
+import ./assumption { Assumption }
 import ./fraction { Fraction }
 
 pub data Figure { index: Text, month: YearMonth, value: Fraction, published: Date }
 
-pub type Figures { by_month: Map<(Text, YearMonth), Figure> }
+// Stands for a figure that's yet to come. It's made from `latest`, its index's last in the file.
+pub data Estimate { month: YearMonth, value: Fraction, expected: Date, latest: Figure }
 
-pub type Unavailable = missing | too_late(Figure)
+pub type Figures {
+  by_month: Map<(Text, YearMonth), Figure>,
+  latest_months: Map<Text, YearMonth> = Map(),
+  pub readonly assumptions: List<Assumption> = [],
+}
+
+// An expected date is none if it's after the year 9999.
+pub type Unavailable = missing | too_late(Figure) | expected_too_late(Date?)
+
+pub data UnknownIndex { index: Text }
 
 pub data BadRow { line: Int, message: Text }
 
@@ -36,8 +47,39 @@ pub fn Figures.for_review(self, index: Text, month: YearMonth, review_date: Date
   figure
 }
 
-pub fn Figures.has_index(self, index: Str) -> Bool {
-  @by_month.any((_, figure) => figure.index == index)
+// Is none unless the index has an assumption, and the month is after its latest.
+pub fn Figures.estimate_for_review(
+  self,
+  index: Text,
+  month: YearMonth,
+  review_date: Date,
+) -> Estimate? {
+  assumed = try @assumptions.first_where(one => one.index == index)
+  latest_month = try @latest_month(index)
+  months = latest_month.months_until(month)
+  if months <= 0 { return none }
+
+  latest = @by_month.get((index, latest_month)) else panic("an index's latest month has a figure")
+  expected = latest.published.plus_months(months) else fail Unavailable.expected_too_late(none)
+  if expected > review_date { fail Unavailable.expected_too_late(expected) }
+  Estimate { month, value: assumed.value_after(latest.value, months), expected, latest }
+}
+
+// Is none if there are no figures for this index.
+pub fn Figures.latest_month(self, index: Text) -> YearMonth? { @latest_months.get(index) }
+
+pub fn Figures.assume(edit self, take assumed: Assumption) {
+  if @latest_month(assumed.index) is none { fail UnknownIndex { index: assumed.index } }
+  @assumptions.push(assumed)
+}
+
+fn Figures.add(edit self, take figure: Figure) {
+  if @latest_month(figure.index) is not some(latest) or latest < figure.month {
+    @latest_months[figure.index] = figure.month
+  }
+
+  key = (figure.index, figure.month)
+  @by_month[key] = figure
 }
 
 // Reads CSV with the columns index, month, value and published. Any others are ignored.
@@ -84,15 +126,14 @@ fn read_rows(text: Str) -> Figures {
     if rows.row.all(cell => cell.is_blank()) { continue }
 
     figure = read_figure(rows, columns)
-    key = (figure.index, figure.month)
-    if figures.by_month.has(key) {
+    if figures.by_month.has((figure.index, figure.month)) {
       fail bad_row(
         rows,
         "{figure.index} for {figure.month} is given twice; keep the one that the lease calls for",
       )
     }
 
-    figures.by_month[key] = figure
+    figures.add(figure)
   }
 
   figures

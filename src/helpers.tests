@@ -1,8 +1,17 @@
 import time { Date, YearMonth }
+import ./assumption
+import ./figures { Figures }
 
 pub fn date(text: Str) -> Date { Date.parse(text) else panic("a test's date is valid") }
 
 pub fn month(text: Str) -> YearMonth { YearMonth.parse(text) else panic("a test's month is valid") }
+
+// Reads a figures file, and then the values of some `--assume` options.
+pub fn assuming(csv: Str, values: [Text]) -> Figures {
+  var supplied = figures.read(csv)
+  for assumed in assumption.read_all(values) { supplied.assume(assumed) }
+  supplied
+}
 
 // Five lines that open a lease for the years 2020 to 2024.
 pub const opening = """
