@@ -1,7 +1,7 @@
 // Works out formulas for one review, and keeps a note of each step for the working.
 import time { Date, YearMonth }
 import ./expression { Definition, Expr, Fact, Value }
-import ./figures { Figure, Figures }
+import ./figures { Estimate, Figure, Figures, Unavailable }
 import ./fraction { Fraction, whole }
 import ./kinds { Kind, Operator }
 import ./meaning { Setting }
@@ -19,12 +19,18 @@ pub data Occasion {
 
 pub type Note =
   | figure(Figure)
+  | estimate(Estimate)
   | named(name: Text, formula: Text, kind: Kind, value: Value)
   | condition(formula: Text, holds: Bool)
 
 pub spec fn has_no_late_figure(notes: [Note], review_date: Date) -> Bool {
   every note in notes {
-    if note is :figure(figure) { figure.published <= review_date }
+    match note {
+      :figure(figure) => figure.published <= review_date
+      :estimate(estimate) =>
+        estimate.expected <= review_date and estimate.latest.published <= review_date
+      :named(_, _, _, _) | :condition(_, _) => true
+    }
   }
 }
 
@@ -135,27 +141,52 @@ fn Evaluation.named(edit self, position: Size) -> Value {
 }
 
 fn Evaluation.figure(edit self, at: Size, index: Text, month: YearMonth) -> Fraction {
-  // A formula gets a figure's value exactly when the figure was published in time.
-  claim match (old self).figures.listed(index, month) {
-    some(listed) if listed.published <= (old @occasion).date => succeeds and result == listed.value
-    else => fails
+  // A formula gets a listed figure's value exactly when the figure was published in time.
+  claim if (old self).figures.listed(index, month) is some(listed) {
+    if listed.published <= (old @occasion).date {
+      succeeds and result == listed.value
+    } else {
+      fails
+    }
+  }
+
+  spec meant = (old self).setting().figure(index, month)
+  claim if succeeds { meant == result } else { meant is none }
+
+  estimated = @figures.estimate_for_review(index, month, @occasion.date) catch e {
+    fail @unavailable(at, index, month, e)
+  }
+
+  if estimated is some(estimate) {
+    @notes.push_unique(:estimate(estimate))
+    return estimate.value
   }
 
   figure = @figures.for_review(index, month, @occasion.date) catch e {
-    reason = match e {
-      :too_late(late) => "which wasn't published until {late.published}"
-      :expected_too_late(some(day)) => "which isn't expected until {day}"
-      :expected_too_late(none) => "which isn't expected until after 9999-12-31"
-      :missing if @figures.latest_month(index) is not none =>
-        "which isn't among the figures; add it, or stop earlier with --until"
-      :missing => "but there are no figures for {index}"
-    }
-
-    fail @rejection(at, "needs {index} for {month}, {reason}")
+    fail @unavailable(at, index, month, e)
   }
 
   @notes.push_unique(:figure(figure))
   figure.value
+}
+
+fn Evaluation.unavailable(
+  self,
+  at: Size,
+  index: Text,
+  month: YearMonth,
+  why: Unavailable,
+) -> Problem {
+  reason = match why {
+    :too_late(late) => "which wasn't published until {late.published}"
+    :expected_too_late(some(day)) => "which isn't expected until {day}"
+    :expected_too_late(none) => "which isn't expected until after 9999-12-31"
+    :missing if @figures.latest_month(index) is not none =>
+      "which isn't among the figures; add it, or stop earlier with --until"
+    :missing => "but there are no figures for {index}"
+  }
+
+  @rejection(at, "needs {index} for {month}, {reason}")
 }
 
 // `reason` finishes a sentence about the review, as "divides by zero" does.

@@ -1,5 +1,5 @@
 import ./formula_parser { parse_definition, parse_formula }
-import ./helpers { date }
+import ./helpers { assuming, date }
 import ./scope { Scope }
 import ./tokens { Tokens }
 
@@ -8,10 +8,11 @@ const rpi = """
   RPI,2023-01,300,2023-02-15
   RPI,2024-01,310,2024-02-14
   RPI,2024-03,320,2024-04-17
+  AWE,2022-10,200,2022-12-31
   """
 
 // Works out a formula, after any definitions, for a review on 2024-03-31.
-fn evaluated(source: Str) -> (Text, List<Note>) {
+fn evaluated(source: Str, assumed: [Text] = []) -> (Text, List<Note>) {
   var tokens = Tokens(source), scope = Scope()
   while tokens.eat("let") { parse_definition(edit tokens, edit scope) }
   formula = parse_formula(edit tokens, scope)
@@ -24,14 +25,14 @@ fn evaluated(source: Str) -> (Text, List<Note>) {
     start_rent: whole(1000),
   }
 
-  supplied = figures.read(rpi)
+  supplied = assuming(rpi, assumed)
   var evaluation = Evaluation(occasion, supplied, scope.definitions)
   value = evaluation.value(formula.expr)
   (value.text(formula.expr.kind), evaluation.notes)
 }
 
-fn answer(source: Str) -> Text {
-  evaluated(source).0 catch Problem(e) { e.message }
+fn answer(source: Str, assumed: [Text] = []) -> Text {
+  evaluated(source, assumed).0 catch Problem(e) { e.message }
 }
 
 test "arithmetic is exact, and has the usual precedence" {
@@ -122,6 +123,31 @@ test "what can't be worked out is rejected" {
   expect answer(
     "{each("review_date", "review_month")} {each("+", "-")} {each(9000, 1 << 50)} years"
   ).ends_with("0 to 9999")
+}
+
+const both: List<Text> = ["RPI=3%", "AWE=6%"]
+
+test "a month after an assumed index's latest is estimated" {
+  expect answer("AWE[2024-01]", both) == "215.18"
+  expect answer("growth(from AWE[2022-10] to AWE[2023-10])", both) == "6%"
+  expect evaluated("AWE[2023-10] + AWE[2022-10] + AWE[2023-10]", both).1
+    is [:estimate(_), :figure(_)]
+  expect evaluated("if 1 = 1 then 5 else AWE[2023-10]", both).1 is [:condition(_, true)]
+}
+
+test "an estimate that's expected after the review is rejected" {
+  expect answer("AWE[2024-02]", both)
+    == "the review on 2024-03-31 needs AWE for 2024-02, which isn't expected until 2024-04-30"
+  expect answer("AWE[9999-11]", both).ends_with("which isn't expected until after 9999-12-31")
+
+  // This one would be made from a figure that's too late itself.
+  expect answer("RPI[2024-04]", both).ends_with("which isn't expected until 2024-05-17")
+}
+
+test "an assumption doesn't excuse a late figure or a gap" {
+  formula = each("RPI[2024-03]", "RPI[2024-02]", "RPI[2022-12]")
+  expect answer(formula, both) == answer(formula)
+  expect answer(formula, both).starts_with("the review on 2024-03-31 needs RPI")
 }
 
 test "each figure and named value is noted once, before what uses it" {

@@ -1,6 +1,7 @@
 // What a formula means, as LANGUAGE.md gives it. Nothing here is run: evaluation is proved to agree
 // with it, so keep the two apart.
 import time { YearMonth }
+import ./assumption { Assumption }
 import ./evaluation { Occasion }
 import ./expression { Definition, Expr, Extreme, Fact, Value }
 import ./figures { Figures }
@@ -24,8 +25,7 @@ pub spec fn Setting.value(self, expr: Expr) -> Value? {
     }
     :figure(index, month) => {
       some(:month(measured)) = @value(month) else return none
-      figure = try @figures.listed(index, measured)
-      if figure.published <= @occasion.date { Value.number(figure.value) } else { none }
+      Value.number(try @figure(index, measured))
     }
     :negated(inner) => applied(:minus, :number(whole(0)), try @value(inner))
     :inverted(inner) => {
@@ -48,6 +48,21 @@ pub spec fn Setting.value(self, expr: Expr) -> Value? {
       some(:number(exact)) = @value(inner) else return none
       Value.number(try rounded(exact, rounding))
     }
+  }
+}
+
+// A figure in the file is never estimated, even if it's too late for the review.
+pub spec fn Setting.figure(self, index: Text, month: YearMonth) -> Fraction? {
+  if @figures.listed(index, month) is not none { return @known_figure(index, month) }
+  assumed = try @figures.assumptions.first_where(one => one.index == index)
+  latest_month = try @figures.latest_month(index)
+  latest = try @figures.listed(index, latest_month)
+  months = latest_month.months_until(month)
+  expected = try latest.published.plus_months(months)
+  if months > 0 and expected <= @occasion.date {
+    estimated(assumed, latest.value, months)
+  } else {
+    none
   }
 }
 
@@ -190,3 +205,7 @@ fn calculated(operator: Operator, a: Fraction, b: Fraction) -> Fraction? {
 }
 
 fn rounded(exact: Fraction, rounding: Rounding) -> Fraction? { rounding.apply(exact) }
+
+fn estimated(assumed: Assumption, latest: Fraction, months: Size) -> Fraction? {
+  assumed.value_after(latest, months)
+}

@@ -5,6 +5,7 @@ import ./calendar { Period }
 import ./clause { Clause }
 import ./evaluation { Note }
 import ./expression { Formula }
+import ./figures { Estimate }
 import ./fraction { Fraction, whole }
 import ./lease { Lease }
 import ./overshoot
@@ -92,6 +93,10 @@ fn note_step(note: Note) -> List<Text> {
     :figure(figure) => step(
       "Figure",
       "{figure.index} for {figure.month} = {figure.value.text()}, published {figure.published}",
+    )
+    :estimate(Estimate { month, value, expected, latest }) => step(
+      "Estimate",
+      "{latest.index} for {month} = {value.text()}, from {latest.value.text()} for {latest.month}, expected {expected}",
     )
     :named(name, formula, kind, value) =>
       step("Value", "{name} = {equation(formula, value.text(kind))}")
