@@ -34,6 +34,8 @@ pub spec fn has_no_late_figure(notes: [Note], review_date: Date) -> Bool {
   }
 }
 
+pub fn has_estimate(notes: [Note]) -> Bool { notes.any(note => note is :estimate(_)) }
+
 pub type Evaluation {
   pub readonly occasion: Occasion,
   pub readonly notes: List<Note> = [],

@@ -43,7 +43,11 @@ fn interpret(source: Str, supplied: Figures, options: Options) -> Text {
   }
 
   built = schedule.build(parsed, supplied, options.until)
-  if options.csv { report.payments_csv(built) } else { report.text(parsed, built) }
+  if options.csv {
+    report.payments_csv(built, has_status: not supplied.assumptions.is_empty())
+  } else {
+    report.text(parsed, supplied, built)
+  }
 }
 
 fn run(options: Options) {

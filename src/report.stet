@@ -5,7 +5,7 @@ import ./calendar { Period }
 import ./clause { Clause }
 import ./evaluation { Note }
 import ./expression { Formula }
-import ./figures { Estimate }
+import ./figures { Estimate, Figures }
 import ./fraction { Fraction, whole }
 import ./lease { Lease }
 import ./overshoot
@@ -13,7 +13,7 @@ import ./payments { Payment, Terms }
 import ./review { Review }
 import ./schedule { Schedule }
 
-pub fn text(lease: Lease, schedule: Schedule) -> Text {
+pub fn text(lease: Lease, figures: Figures, schedule: Schedule) -> Text {
   start = lease.particulars
   terms = start.payable
   var out = ""
@@ -25,15 +25,28 @@ pub fn text(lease: Lease, schedule: Schedule) -> Text {
     out.add("Shown only until {Period { ..start.term, end: schedule.end }.last_day()}\n")
   }
 
+  for assumed in figures.assumptions {
+    latest = figures.latest_month(assumed.index) else panic("an assumed index has a figure")
+    rates = assumed.rates.map(rate => rate.percent_text()).join(", then ")
+    out.add("Assumed: {assumed.index} changes after {latest} by {rates} a year\n")
+  }
+
   for at, held in schedule.reviews {
     clause = lease.clauses[lease.reviews[at].clause]
     title = if clause.title is some(name) { " ({name})" } else { "" }
-    out.add("\nReview {held.occasion.number} on {held.occasion.date}{title}\n")
+    status = if schedule.is_forecast(held.occasion.date) { ", forecast" } else { "" }
+    out.add("\nReview {held.occasion.number} on {held.occasion.date}{title}{status}\n")
     out.add(unicode.format_table(working(clause, held, terms), []))
   }
 
+  firm_count = schedule.payments.count(payment => not schedule.is_forecast(payment.days.start))
   out.add("\nPayments, each rounded {terms.rounding.text()}\n")
-  out.add(payment_table(terms, schedule.payments))
+  out.add(payment_table(terms, schedule.payments[..firm_count]))
+  if firm_count < schedule.payments.size {
+    out.add("\nForecast payments, not to be billed\n")
+    out.add(payment_table(terms, schedule.payments[firm_count..]))
+  }
+
   out
 }
 
@@ -165,12 +178,15 @@ fn part_period_text(terms: Terms, payment: Payment) -> Text {
   "{terms.instalment(payment.rent).money_text()} x {payment.days.days()}/{payment.period.days()} days"
 }
 
-// Just the payments, for a spreadsheet or an accounts system. Each cell is a date or a number.
-pub fn payments_csv(schedule: Schedule) -> Text {
+// Just the payments, for a spreadsheet or an accounts system. Each cell is a date, a number or a
+// status.
+pub fn payments_csv(schedule: Schedule, has_status: Bool) -> Text {
   var out = csv.Writer.for_programs(',', line_ending: :lf)
-  out.write_row(["due", "from", "to", "days", "days_in_period", "rent", "amount"])
+  var header: List<Text> = ["due", "from", "to", "days", "days_in_period", "rent", "amount"]
+  if has_status { header.push("status") }
+  out.write_row(header)
   for payment in schedule.payments {
-    out.write_row([
+    var row: List<Text> = [
       "{payment.due}",
       "{payment.days.start}",
       "{payment.days.last_day()}",
@@ -178,7 +194,12 @@ pub fn payments_csv(schedule: Schedule) -> Text {
       "{payment.period.days()}",
       payment.rent.text(2),
       payment.amount.text(2),
-    ])
+    ]
+    if has_status {
+      row.push(if schedule.is_forecast(payment.days.start) { "forecast" } else { "firm" })
+    }
+
+    out.write_row(row)
   }
 
   out.take_text()

@@ -1,9 +1,9 @@
-import ./figures
-import ./helpers { november_cpi, opening }
+import ./helpers { assuming, november_cpi, opening }
 
 fn reported(clauses: Str) -> Text {
   parsed = lease.parse("{opening}{clauses}")
-  text(parsed, schedule.build(parsed, figures.read(november_cpi)))
+  supplied = assuming(november_cpi, [])
+  text(parsed, supplied, schedule.build(parsed, supplied))
 }
 
 test "the working and the payments" {
@@ -88,4 +88,81 @@ test "a warning begins at exactly 0.01, and gives the exact difference" {
   shown = reported("review on 2021-01-01 {statements} end")
   expect shown.lines().filter_map(line => line.cut_text("rounding takes the rent ").1).join("; ")
     == expected
+}
+
+// CPI is known up to November 2020.
+fn forecast(clauses: Str, csv: Bool = false) -> Text {
+  parsed = lease.parse("{opening}{clauses}")
+  supplied = assuming(november_cpi.cut_text("CPI,2021").0, ["CPI=10%,2.55%"])
+  built = schedule.build(parsed, supplied)
+  if csv { payments_csv(built, has_status: true) } else { text(parsed, supplied, built) }
+}
+
+// The second review reaches an estimate in its cap, which makes no difference to the rent.
+const partly_known = """
+  review "Clause 3" on 2021-01-01, 2022-07-01
+    change 1% cap growth(from 100 to CPI[review_month - 2 months]) round rent to 1 up
+  end
+  review on 2024-01-01 new rent 12,000 round rent to 1 up end
+  """
+
+test "all is a forecast from the first review that reaches an estimate" {
+  expect forecast(partly_known) == """
+    Unit 4
+    Term: 2020-01-01 to 2024-12-31
+    Starting rent: 10,000.00 per year, payable yearly in advance
+    Assumed: CPI changes after 2020-11 by 10%, then 2.55% a year
+
+    Review 1 on 2021-01-01 (Clause 3)
+      Figure    CPI for 2020-11 = 106, published 2020-12-16
+      Change    1%
+      Cap       growth(from 100 to CPI[review_month - 2 months]) = 6%, with 5% of room under it
+      Applied   1%, so 10,000.00 x 101% = 10,100.00
+      New rent  10,100.00 per year, rounded to 1 up
+
+    Review 2 on 2022-07-01 (Clause 3), forecast
+      Estimate  CPI for 2022-05 = 118.08665, from 106 for 2020-11, expected 2022-06-16
+      Change    1%
+      Cap       growth(from 100 to CPI[review_month - 2 months]) = 18.08665%, with 17.08665% of room under it
+      Applied   1%, so 10,100.00 x 101% = 10,201.00
+      New rent  10,201.00 per year, rounded to 1 up
+
+    Review 3 on 2024-01-01, forecast
+      Rent asked  12,000 = 12,000.00
+      Change      17.635525…% on 10,201.00
+      Applied     17.635525…%, so 10,201.00 x 117.635525…% = 12,000.00
+      New rent    12,000.00 per year, rounded to 1 up
+
+    Payments, each rounded to 0.01 half up
+      Due         From        To               Rent     Amount  Part period
+      2020-01-01  2020-01-01  2020-12-31  10,000.00  10,000.00
+      2021-01-01  2021-01-01  2021-12-31  10,100.00  10,100.00
+      2022-01-01  2022-01-01  2022-06-30  10,100.00   5,008.49  10,100.00 x 181/365 days
+      Total                                          25,108.49
+
+    Forecast payments, not to be billed
+      Due         From        To               Rent     Amount  Part period
+      2022-07-01  2022-07-01  2022-12-31  10,201.00   5,142.42  10,201.00 x 184/365 days
+      2023-01-01  2023-01-01  2023-12-31  10,201.00  10,201.00
+      2024-01-01  2024-01-01  2024-12-31  12,000.00  12,000.00
+      Total                                          27,343.42
+
+    """
+
+  expect forecast(partly_known, csv: true).lines().filter_map(row => row.cut_last(',').1).join(" ")
+    == "status firm firm firm forecast forecast forecast"
+}
+
+test "an estimate counts wherever it's reached, and nowhere else" {
+  (statements, is_reached) = each(
+    ("change if CPI[2021-11] > 0 then 1% else 1%", true),
+    ("change 1% floor 0% * CPI[2021-11]", true),
+    ("let later = CPI[2021-11] new rent max(rent, later)", true),
+    ("let later = CPI[2021-11] new rent rent", false),
+    ("change if 1 = 1 or CPI[2021-11] > 0 then 1% else 1% * CPI[2021-11]", false),
+  )
+
+  shown = forecast("review on 2022-01-01 {statements} round rent to 1 up end")
+  expect shown.contains(", forecast\n") == is_reached
+  expect shown.contains("Forecast payments") == is_reached
 }

@@ -1,7 +1,7 @@
 // Runs a lease from its first day: each review in turn, and then the payments between them.
 import time { Date }
 import ./calendar { Period }
-import ./evaluation { Occasion, has_no_late_figure }
+import ./evaluation { Occasion, has_estimate, has_no_late_figure }
 import ./excess { balance, held_back, keep_all_excess, lead, stand_alone }
 import ./figures { Figures }
 import ./fraction { Fraction, whole }
@@ -11,7 +11,18 @@ import ./payments { Payment, Stretch, covers }
 import ./review { Review }
 
 // `reviews` are in the same order as the lease's. `end` is the day after the last that's billed.
-pub data Schedule { reviews: List<Review>, payments: List<Payment>, end: Date }
+// `forecast_from` is the date of the first review that reached an estimate.
+pub data Schedule {
+  reviews: List<Review>,
+  payments: List<Payment>,
+  end: Date,
+  forecast_from: Date?,
+}
+
+// Whether a review on this day, or a payment that begins on it, is a forecast. Otherwise it's firm.
+pub fn Schedule.is_forecast(self, day: Date) -> Bool {
+  @forecast_from is some(first) and first <= day
+}
 
 // With `until`, the schedule stops after the payment that covers that day. Later reviews aren't
 // held, so their figures needn't exist yet.
@@ -72,7 +83,8 @@ pub fn build(lease: Lease, figures: Figures, until: Date? = none) -> Schedule {
   reviews = hold_reviews(lease, review_count, figures)
   proof excess.balance_was_held_back(reviews)
   proof ended_excess_is_gone(reviews, lease, figures)
-  Schedule { payments: bill(lease, reviews, end), reviews, end }
+  forecast_from = reviews.first_where(held => has_estimate(held.notes))?.occasion.date
+  Schedule { payments: bill(lease, reviews, end), reviews, end, forecast_from }
 }
 
 // Whether these are the lease's first reviews, each held on its own date and by its own clause.
