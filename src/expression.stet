@@ -1,16 +1,16 @@
 // A formula as the parser leaves it, with its names resolved and its kinds checked.
 import time { Date, YearMonth }
-import ./fraction { Fraction }
+import ./fraction { Fraction, Length }
 import ./kinds { Kind, Operator }
 import ./rounding { Rounding }
 
 pub type Value = number(Fraction) | truth(Bool) | date(Date) | month(YearMonth) | months(Size)
 
-pub fn Value.text(self, kind: Kind) -> Text {
+pub fn Value.text(self, kind: Kind, length: Length = :full) -> Text {
   match self {
-    :number(number) if kind == :percentage => number.percent_text()
-    :number(number) if kind == :money => number.money_text()
-    :number(number) => number.text()
+    :number(number) if kind == :percentage => number.percent_text(length)
+    :number(number) if kind == :money => number.money_text(length)
+    :number(number) => number.text(length: length)
     :truth(holds) => if holds { "yes" } else { "no" }
     :date(date) => "{date}"
     :month(month) => "{month}"

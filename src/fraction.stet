@@ -206,16 +206,23 @@ pub fn read(text: Str) -> Fraction? {
   reduced(digits.to_integer(), Integer.from_int(10).pow(decimals.size))
 }
 
-// How many places are shown of a number whose decimals never end.
+// How many places are shown of a number that's cut short.
 const places_shown = 6
 
-// Writes every digit, with at least `min_places` decimals. If the digits never end, it writes the
-// first few and "…", so that a number which looks exact always is.
-pub fn Fraction.text(self, min_places: Size = 0) -> Text {
+// In full, a number is cut short only if its decimals never end. In brief, any long one is.
+pub type Length = full | brief
+
+// Writes at least `min_places` decimals. A number that's cut short ends with "…", so that one which
+// looks exact always is.
+pub fn Fraction.text(self, min_places: Size = 0, length: Length = :full) -> Text {
   sign = if @numerator.negative { "-" } else { "" }
 
   // A denominator of 2^a * 5^b needs max(a, b) places, which is less than its length in bits.
-  (digits, is_exact) = @digits_to(@denominator.magnitude.bit_length())
+  (digits, is_exact) = match length {
+    :full => @digits_to(@denominator.magnitude.bit_length())
+    :brief => @digits_to(places_shown)
+  }
+
   if not is_exact { return "{sign}{@digits_to(places_shown).0}…" }
 
   (units, after_point) = digits.without_trailing_zeros().cut('.')
@@ -232,7 +239,9 @@ fn Fraction.digits_to(self, places: Size) -> (Text, Bool) {
   ("{digits[..point]}.{digits[point..]}", division.remainder.is_zero())
 }
 
-pub fn Fraction.percent_text(self) -> Text { "{@times(whole(100)).text()}%" }
+pub fn Fraction.percent_text(self, length: Length = :full) -> Text {
+  "{@times(whole(100)).text(length: length)}%"
+}
 
 // Has thousands separators, and two decimals or more.
-pub fn Fraction.money_text(self) -> Text { @text(2).with_commas() }
+pub fn Fraction.money_text(self, length: Length = :full) -> Text { @text(2, length).with_commas() }

@@ -33,3 +33,14 @@ test "a number that's cut short says so" {
   expect ratio(2_469_135, 2).money_text() == "1,234,567.50"
   expect ratio(10_000, 3).money_text() == "3,333.333333…"
 }
+
+test "in brief, a number is cut short after six decimals, and isn't rounded" {
+  expect ratio(1, 64).text(length: :brief) == "0.015625"
+  expect ratio(-19_999_999, 10_000_000).text(length: :brief) == "-1.999999…"
+  expect ratio(1, 10_000_000).text(length: :brief) == "0.000000…"
+  expect whole(1200).text(length: :brief) == "1200"
+  expect ratio(1, 256).percent_text(:brief) == "0.390625%"
+  expect ratio(1, 512).percent_text(:brief) == "0.195312…%"
+  expect ratio(2_469_135, 2).money_text(:brief) == "1,234,567.50"
+  expect ratio(1_280_001, 128).money_text(:brief) == "10,000.007812…"
+}

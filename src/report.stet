@@ -6,7 +6,7 @@ import ./clause { Clause }
 import ./evaluation { Note }
 import ./expression { Formula }
 import ./figures { Estimate, Figures }
-import ./fraction { Fraction, whole }
+import ./fraction { Fraction, Length, whole }
 import ./lease { Lease }
 import ./overshoot
 import ./payments { Payment, Terms }
@@ -34,9 +34,11 @@ pub fn text(lease: Lease, figures: Figures, schedule: Schedule) -> Text {
   for at, held in schedule.reviews {
     clause = lease.clauses[lease.reviews[at].clause]
     title = if clause.title is some(name) { " ({name})" } else { "" }
-    status = if schedule.is_forecast(held.occasion.date) { ", forecast" } else { "" }
+    is_forecast = schedule.is_forecast(held.occasion.date)
+    status = if is_forecast { ", forecast" } else { "" }
+    length: Length = if is_forecast { :brief } else { :full }
     out.add("\nReview {held.occasion.number} on {held.occasion.date}{title}{status}\n")
-    out.add(unicode.format_table(working(clause, held, terms), []))
+    out.add(unicode.format_table(working(clause, held, terms, length), []))
   }
 
   firm_count = schedule.payments.count(payment => not schedule.is_forecast(payment.days.start))
@@ -52,15 +54,15 @@ pub fn text(lease: Lease, figures: Figures, schedule: Schedule) -> Text {
 
 fn step(label: Str, detail: Str) -> List<Text> { ["  {label}", Text(detail)] }
 
-fn working(clause: Clause, held: Review, terms: Terms) -> List<List<Text>> {
-  before = held.occasion.rent.money_text()
-  var steps = held.notes.map(note => note_step(note))
+fn working(clause: Clause, held: Review, terms: Terms, length: Length) -> List<List<Text>> {
+  before = held.occasion.rent.money_text(length)
+  var steps = held.notes.map(note => note_step(note, length))
   match clause.basis {
     :change(formula) =>
-      steps.push(step("Change", equation(formula.text, held.asked.percent_text())))
+      steps.push(step("Change", equation(formula.text, held.asked.percent_text(length))))
     :new_rent(formula) => {
-      steps.push(step("Rent asked", equation(formula.text, held.asked.money_text())))
-      steps.push(step("Change", "{held.change.percent_text()} on {before}"))
+      steps.push(step("Rent asked", equation(formula.text, held.asked.money_text(length))))
+      steps.push(step("Change", "{held.change.percent_text(length)} on {before}"))
     }
   }
 
@@ -71,48 +73,59 @@ fn working(clause: Clause, held: Review, terms: Terms) -> List<List<Text>> {
       "so the change is raised to it"
     }
 
-    steps.push(step("Floor", "{limit_text(formula, floor)}, {effect}"))
+    steps.push(step("Floor", "{limit_text(formula, floor, length)}, {effect}"))
   }
 
   if clause.cap is some(formula) and held.collar.cap is some(cap) {
-    steps.push(step("Cap", "{limit_text(formula, cap)}, {cap_effect(held.outcome.floored, cap)}"))
+    steps.push(
+      step(
+        "Cap",
+        "{limit_text(formula, cap, length)}, {cap_effect(held.outcome.floored, cap, length)}",
+      )
+    )
   }
 
   if clause.excess == :carry or held.brought.is_positive() {
-    steps.push(step("Excess", excess_text(held)))
+    steps.push(step("Excess", excess_text(held, length)))
   }
 
-  factor = whole(1).plus(held.outcome.applied).percent_text()
+  factor = whole(1).plus(held.outcome.applied).percent_text(length)
   steps.push(
-    step("Applied", "{applied_text(held)}, so {before} x {factor} = {held.exact_rent.money_text()}")
+    step(
+      "Applied",
+      "{applied_text(held, length)}, so {before} x {factor} = {held.exact_rent.money_text(length)}",
+    )
   )
   steps.push(
     step(
       "New rent",
-      "{held.rent.money_text()} per {terms.unit.name}, rounded {held.rounding.text()}",
+      "{held.rent.money_text(length)} per {terms.unit.name}, rounded {held.rounding.text()}",
     )
   )
-  if overshoot.below_floor(held) is some(gap) { steps.push(warning(gap, "below its floor")) }
-  if overshoot.above_cap(held) is some(gap) { steps.push(warning(gap, "above its cap")) }
+  if overshoot.below_floor(held) is some(gap) {
+    steps.push(warning(gap, "below its floor", length))
+  }
+
+  if overshoot.above_cap(held) is some(gap) { steps.push(warning(gap, "above its cap", length)) }
   steps
 }
 
-fn warning(gap: Fraction, side: Str) -> List<Text> {
-  step("Warning", "rounding takes the rent {gap.money_text()} {side}")
+fn warning(gap: Fraction, side: Str, length: Length) -> List<Text> {
+  step("Warning", "rounding takes the rent {gap.money_text(length)} {side}")
 }
 
-fn note_step(note: Note) -> List<Text> {
+fn note_step(note: Note, length: Length) -> List<Text> {
   match note {
     :figure(figure) => step(
       "Figure",
-      "{figure.index} for {figure.month} = {figure.value.text()}, published {figure.published}",
+      "{figure.index} for {figure.month} = {figure.value.text(length: length)}, published {figure.published}",
     )
     :estimate(Estimate { month, value, expected, latest }) => step(
       "Estimate",
-      "{latest.index} for {month} = {value.text()}, from {latest.value.text()} for {latest.month}, expected {expected}",
+      "{latest.index} for {month} = {value.text(length: length)}, from {latest.value.text(length: length)} for {latest.month}, expected {expected}",
     )
     :named(name, formula, kind, value) =>
-      step("Value", "{name} = {equation(formula, value.text(kind))}")
+      step("Value", "{name} = {equation(formula, value.text(kind, length))}")
     :condition(formula, holds) => step("Condition", "{formula}: {if holds { "yes" } else { "no" }}")
   }
 }
@@ -122,36 +135,39 @@ fn equation(formula: Str, value: Str) -> Text {
   if formula == value { Text(value) } else { "{formula} = {value}" }
 }
 
-fn limit_text(formula: Formula, value: Fraction) -> Text {
-  equation(formula.text, value.percent_text())
+fn limit_text(formula: Formula, value: Fraction, length: Length) -> Text {
+  equation(formula.text, value.percent_text(length))
 }
 
-fn cap_effect(floored: Fraction, cap: Fraction) -> Text {
-  if floored.is_above(cap) { return "exceeded by {floored.minus(cap).percent_text()}" }
+fn cap_effect(floored: Fraction, cap: Fraction, length: Length) -> Text {
+  if floored.is_above(cap) {
+    return "exceeded by {floored.minus(cap).percent_text(length)}"
+  }
+
   if floored == cap {
     "with no room under it"
   } else {
-    "with {cap.minus(floored).percent_text()} of room under it"
+    "with {cap.minus(floored).percent_text(length)} of room under it"
   }
 }
 
-fn excess_text(held: Review) -> Text {
+fn excess_text(held: Review, length: Length) -> Text {
   outcome = held.outcome
   movement = if held.collar.excess == :clear {
-    "{held.brought.percent_text()} cleared"
+    "{held.brought.percent_text(length)} cleared"
   } else if outcome.banked.is_positive() {
-    "{outcome.banked.percent_text()} added"
+    "{outcome.banked.percent_text(length)} added"
   } else {
-    "{outcome.used.percent_text()} used"
+    "{outcome.used.percent_text(length)} used"
   }
 
-  "{held.brought.percent_text()} brought forward, {movement}, {outcome.carried.percent_text()} carried forward"
+  "{held.brought.percent_text(length)} brought forward, {movement}, {outcome.carried.percent_text(length)} carried forward"
 }
 
-fn applied_text(held: Review) -> Text {
+fn applied_text(held: Review, length: Length) -> Text {
   outcome = held.outcome
-  if not outcome.used.is_positive() { return outcome.applied.percent_text() }
-  "{outcome.floored.percent_text()} + {outcome.used.percent_text()} = {outcome.applied.percent_text()}"
+  if not outcome.used.is_positive() { return outcome.applied.percent_text(length) }
+  "{outcome.floored.percent_text(length)} + {outcome.used.percent_text(length)} = {outcome.applied.percent_text(length)}"
 }
 
 fn payment_table(terms: Terms, payments: [Payment]) -> Text {

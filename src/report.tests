@@ -166,3 +166,28 @@ test "an estimate counts wherever it's reached, and nowhere else" {
   expect shown.contains(", forecast\n") == is_reached
   expect shown.contains("Forecast payments") == is_reached
 }
+
+test "only a forecast's working cuts long values short" {
+  shown = forecast("""
+    review on 2021-01-01, 2022-01-01
+      let rise = 2.1234567% + 0% * CPI[review_month - 2 months]
+      change rise floor 0.0000001% cap 1.0000001% carry excess forward round rent to 0.0000003 up
+    end
+    """)
+
+  expect shown.contains(
+    "Excess    0% brought forward, 1.1234566% added, 1.1234566% carried forward"
+  )
+  expect shown.contains("""
+    Review 2 on 2022-01-01, forecast
+      Estimate  CPI for 2021-11 = 116.6, from 106 for 2020-11, expected 2021-12-16
+      Value     rise = 2.1234567% + 0% * CPI[review_month - 2 months] = 2.123456…%
+      Change    rise = 2.123456…%
+      Floor     0.0000001% = 0.000000…%, not needed
+      Cap       1.0000001% = 1.000000…%, exceeded by 1.123456…%
+      Excess    1.123456…% brought forward, 1.123456…% added, 2.246913…% carried forward
+      Applied   1.000000…%, so 10,100.00001 x 101.000000…% = 10,201.000020…
+      New rent  10,201.000020… per year, rounded to 0.0000003 up
+    """)
+  expect shown.contains("2022-12-31  10,201.0000203  10,201.00")
+}
