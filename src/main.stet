@@ -3,6 +3,7 @@ import cli
 import io
 import system
 import time { Date }
+import ./assumption
 import ./figures { Figures }
 import ./lease
 import ./problem { Problem }
@@ -14,11 +15,12 @@ data Options {
   lease: cli.File,     // the lease and its review clauses
   figures: cli.File?,  // a CSV file with the columns index, month, value and published
   until: Date?,        // leave out the reviews and payments that begin after this day
+  assume: List<Text>,  // forecast with an index's yearly change, as in RPI=3% or RPI=4%,3%,2.5%
   csv: Bool,           // print just the payments, as CSV
 }
 
 Options is cli.Cli {
-  lease as "LEASE", figures as "FIGURES", until as "--until DATE"
+  lease as "LEASE", figures as "FIGURES", until as "--until DATE", assume as "--assume INDEX=RATES"
 }
 
 // Each case holds the message for the user.
@@ -56,8 +58,17 @@ fn run(options: Options) {
   claim before io.with_stdout(_) { schedule.build returned _ }
   claim never uses Console except [io.with_stdout]
 
+  assumptions = assumption.read_all(options.assume) catch e { fail Failure.bad_option(e.message) }
   source = read_text(options.lease)
-  supplied = if options.figures is some(file) { read_figures(file) } else { Figures.empty() }
+  var supplied = if options.figures is some(file) { read_figures(file) } else { Figures.empty() }
+  for assumed in assumptions {
+    supplied.assume(assumed) catch e {
+      fail Failure.bad_option(
+        "--assume needs a figure to start from, but there are none for '{e.index}'"
+      )
+    }
+  }
+
   output = interpret(source, supplied, options) catch Problem(problem) {
     fail Failure.rejected("{options.lease.text()}:{problem.located(source)}")
   }
