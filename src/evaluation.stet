@@ -183,9 +183,11 @@ fn Evaluation.unavailable(
     :too_late(late) => "which wasn't published until {late.published}"
     :expected_too_late(some(day)) => "which isn't expected until {day}"
     :expected_too_late(none) => "which isn't expected until after 9999-12-31"
-    :missing if @figures.latest_month(index) is not none =>
-      "which isn't among the figures; add it, or stop earlier with --until"
-    :missing => "but there are no figures for {index}"
+    :missing => match @figures.latest_month(index) {
+      some(latest) if latest < month => "which isn't among the figures; add it, or stop earlier with --until, or forecast with --assume"
+      some(_) => "which isn't among the figures; add it, or stop earlier with --until"
+      none => "but there are no figures for {index}"
+    }
   }
 
   @rejection(at, "needs {index} for {month}, {reason}")

@@ -150,6 +150,13 @@ test "an assumption doesn't excuse a late figure or a gap" {
   expect answer(formula, both).starts_with("the review on 2024-03-31 needs RPI")
 }
 
+test "--assume is suggested for a month after the latest of an index that has none" {
+  expect answer("RPI[2024-04]", ["AWE=6%"])
+    == "the review on 2024-03-31 needs RPI for 2024-04, which isn't among the figures; add it, or stop earlier with --until, or forecast with --assume"
+  expect answer("AWE[2022-11]").contains("--assume")
+  expect not answer(each("AWE[2022-09]", "RPI[2024-03]", "CPI[2024-04]")).contains("--assume")
+}
+
 test "each figure and named value is noted once, before what uses it" {
   (_, notes) = evaluated("let a = RPI[2024-01] + RPI[2024-01] if a > 1 then a else 0")
   expect notes is [:figure(_), :named("a", _, _, _), :condition("a > 1", true)]
