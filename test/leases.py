@@ -21,6 +21,7 @@ def random_lease(rng):
         timing=rng.choice(["advance", "arrears"]),
         rounding=(rng.choice(["0.01", "0.05", "1"]), rng.choice(list(MODES))),
         reviews={},
+        assumed={},
     )
     lease.payment_days, days_text = random_payment_days(rng, lease)
     lines = [
@@ -37,11 +38,38 @@ def random_lease(rng):
 
     lease.text = "".join(line + rng.choice(["\n", "\n  ", "\r\n", " ", " # cap 1%\n"]) for line in lines)
     lease.figures = random_figures(rng, min(lease.reviews).day)
+    lease.latest = latest_months(lease.figures)
 
     # A stop on a review's date, or the day before it, is the likeliest to go wrong.
     near_review = rng.choice(list(lease.reviews)) - rng.randrange(2) * DAY
     lease.until = rng.choice([None, None, near_review, start + rng.randrange(2000) * DAY])
     return lease
+
+
+def running_lease(rng):
+    """A lease whose figures stop early. Most of its indexes have assumed rates, which are kept in points."""
+    lease = random_lease(rng)
+    stop = {index: lease.start + rng.randrange(-90, 900) * DAY for index in INDEXES}
+    extra_decimals = rng.choice(["", "", "0000001"])
+    lease.figures = {
+        (index, month): (value + extra_decimals, published)
+        for (index, month), (value, published) in rng.sample(list(lease.figures.items()), len(lease.figures))
+        if month <= stop[index]}
+    lease.latest = latest_months(lease.figures)
+    for key in lease.latest.items():
+        # This makes it likelier that an estimate is expected a day too late.
+        value, published = lease.figures[key]
+        lease.figures[key] = (value, published + (rng.random() < 0.2) * DAY)
+    lease.assumed = {index: random_rates(rng) for index in rng.sample(list(INDEXES), rng.choice([0, 1, 2, 2, 2, 2]))}
+    return lease
+
+
+def random_rates(rng):
+    return rng.choices(["0", "-2", "-0.5", "2.55", "3", "4.10", "9", "1.2345678"], k=rng.randrange(1, 5))
+
+
+def latest_months(figures):
+    return {index: max(month for each, month in figures if each == index) for index in INDEXES}
 
 
 def random_payment_days(rng, lease):

@@ -5,14 +5,15 @@ import random
 import re
 import subprocess
 from collections import Counter
+from datetime import date
 from fractions import Fraction
 from itertools import groupby, zip_longest
 from types import SimpleNamespace
 
 import working
 from formulas import Rejected
-from leases import MONTHS_IN, random_lease, write_files
-from values import DAY, day_in, money_text, number_text, percent_text, rounded
+from leases import MONTHS_IN, random_lease, random_rates, running_lease, write_files
+from values import DAY, add_months, day_in, money_text, percent_text, rounded
 
 # How many times the model has met each case that it's meant to try.
 seen = Counter()
@@ -22,7 +23,8 @@ class Review:
     """What a formula can ask about one review, and the notes that its working should begin with."""
 
     def __init__(self, lease, day, earlier):
-        self.figures, self.clause = lease.figures, lease.reviews[day]
+        self.lease, self.figures, self.clause = lease, lease.figures, lease.reviews[day]
+        self.forecast = any(review.forecast for review in earlier)
         self.review_number, self.review_date = Fraction(len(earlier) + 1), day
         self.start_date, self.start_rent = lease.start, Fraction(lease.rent)
         self.previous_date = earlier[-1].review_date if earlier else lease.start
@@ -34,23 +36,53 @@ class Review:
 
     def figure(self, index, month, text):
         needs = f"needs {index} for {month:%Y-%m}"
+        is_later = month > self.lease.latest[index]
+        if is_later and index in self.lease.assumed:
+            return self.estimate(index, month, text)
         if (index, month) not in self.figures:
-            raise Rejected(f"{needs}, which isn't among the figures; add it, or stop earlier with --until", text)
+            seen["--assume is suggested"] += is_later
+            hint = ", or forecast with --assume" if is_later else ""
+            raise Rejected(f"{needs}, which isn't among the figures; add it, or stop earlier with --until{hint}", text)
         value, published = self.figures[index, month]
         if published > self.review_date:
             seen["a figure is a day late"] += published == self.review_date + DAY
             raise Rejected(f"{needs}, which wasn't published until {published}", text)
         seen["published on the day"] += published == self.review_date
-        note = ["Figure", f"{index} for {month:%Y-%m} = {number_text(Fraction(value))}, published {published}"]
+        self.note_once("Figure", index, month, Fraction(value), published)
+        return Fraction(value)
+
+    def estimate(self, index, month, text):
+        latest, rates = self.lease.latest[index], self.lease.assumed[index]
+        base, published = self.figures[index, latest]
+
+        # Each month adds a twelfth of its year's change.
+        value, months = Fraction(base), 0
+        while add_months(latest, months) < month:
+            if months % 12 == 0:
+                years_change = value * Fraction(rates[0]) / 100
+                rates = rates[1:] or rates
+            value += years_change / 12
+            months += 1
+
+        expected = add_months(published, months)
+        if expected > self.review_date:
+            seen["an estimate is a day late"] += expected == self.review_date + DAY
+            raise Rejected(f"needs {index} for {month:%Y-%m}, which isn't expected until {expected}", text)
+        seen["expected on the day"] += expected == self.review_date
+        seen["past the last rate"] += months > 12 * len(self.lease.assumed[index]) > 12
+        self.forecast = True
+        self.note_once("Estimate", index, month, value, latest, Fraction(base), expected)
+        return value
+
+    def note_once(self, *note):
         if note not in self.notes:
             self.notes.append(note)
-        return Fraction(value)
 
     def named(self, name):
         # The model works a name out each time, but its steps are shown only the first time.
         earlier_notes = list(self.notes)
         value = name.formula.value(self)
-        note = ["Value", f"{name.name} = {working.equation(name.formula, name.kind, value)}"]
+        note = ("Value", name, value)
         seen["a name is used again"] += note in earlier_notes
         self.notes = earlier_notes if note in earlier_notes else self.notes + [note]
         return value
@@ -58,7 +90,7 @@ class Review:
     def condition(self, formula):
         holds = formula.value(self)
         seen[f"a condition is {holds}"] += 1
-        self.notes.append(["Condition", f"{formula.text}: {'yes' if holds else 'no'}"])
+        self.notes.append(("Condition", formula, holds))
         return holds
 
     def hold(self):
@@ -101,6 +133,8 @@ class Review:
         seen["past a limit that wasn't needed"] += bool(self.warnings) and self.applied not in [self.floor, self.cap]
 
         seen[clause.basis] += 1
+        seen["a forecast with no estimate"] += self.forecast and all(note[0] != "Estimate" for note in self.notes)
+        seen["a warning in a forecast"] += self.forecast and bool(self.warnings)
         seen["excess used"] += self.applied > self.floored
         seen["excess passed over"] += self.brought > 0 and not clause.excess
         seen[f"{clause.basis} with {clause.excess}"] += self.brought > 0
@@ -125,28 +159,31 @@ def model(lease):
                 raise Rejected(f"the review on {day} {reason}", place)
             reviews.append(review)
             rent = review.new_rent
-        charges.append((first, rent))
+        charges.append((first, rent, bool(reviews) and reviews[-1].forecast))
         day += DAY
 
     seen["several clauses"] += len({review.clause.opening for review in reviews}) > 1
     seen["uneven payment days"] += len(set(lease.payment_days.values())) > 1
     return reviews, [
-        payment(lease, boundaries, first, len(list(group)), rent) for (first, rent), group in groupby(charges)]
+        payment(lease, boundaries, first, len(list(group)), rent, forecast)
+        for (first, rent, forecast), group in groupby(charges)]
 
 
-def payment(lease, boundaries, first, days, rent):
+def payment(lease, boundaries, first, days, rent, forecast):
     period_start = max(day for day in boundaries if day <= first)
     period_end = min(day for day in boundaries if day > first)
     period_days = (period_end - period_start).days
     instalment = (rent if lease.unit == "month" else rent / 12) * MONTHS_IN[lease.frequency]
     return SimpleNamespace(
         due=first if lease.timing == "advance" else min(period_end - DAY, lease.last),
-        first=first, last=first + (days - 1) * DAY, days=days, period_days=period_days, rent=rent,
+        first=first, last=first + (days - 1) * DAY, days=days, period_days=period_days, rent=rent, forecast=forecast,
         instalment=instalment, amount=rounded(instalment * days / period_days, lease.rounding))
 
 
 def run(lease, *options):
     until = ["--until", f"{lease.until}"] if lease.until else []
+    for index, rates in lease.assumed.items():
+        options += ("--assume", f"{index}={'%,'.join(rates)}%")
     command = [os.environ["PROGRAM"], "lease", "figures", *until, *options]
     return subprocess.run(command, capture_output=True, encoding="utf-8")
 
@@ -173,8 +210,10 @@ def check(lease):
     seen["accepted"] += 1
     assert (as_csv.returncode, as_csv.stderr) == (0, ""), as_csv
     cells = [line.split(",") for line in as_csv.stdout.splitlines()[1:]]
-    rows = [row[:3] + [Fraction(cell) for cell in row[3:]] for row in cells]
+    rows = [row[:3] + [Fraction(cell) for cell in row[3:7]] + row[7:] for row in cells]
     expected = [[f"{p.due}", f"{p.first}", f"{p.last}", p.days, p.period_days, p.rent, p.amount] for p in payments]
+    if lease.assumed:
+        expected = [row + ["forecast" if p.forecast else "firm"] for row, p in zip(expected, payments)]
     assert rows == expected, (rows, expected)
 
     assert (as_text.returncode, as_text.stderr) == (0, ""), as_text
@@ -182,15 +221,45 @@ def check(lease):
     for line, expected_line in zip_longest(lines, working.report(lease, reviews, payments)):
         assert line == expected_line, (line, expected_line)
 
+    if ", forecast\n" in as_text.stdout:
+        check_firm_part(lease, as_text.stdout)
 
-for seed in range(1600):
-    lease = random_lease(random.Random(seed))
-    try:
-        check(lease)
-    except Exception:
-        print(f"seed {seed}, until {lease.until}:\n{lease.text}")
-        raise
 
+def firm_part(report):
+    """The paragraphs of a report that show firm reviews and payments."""
+    return [part.strip() for part in report.split("\n\n")[1:] if "forecast" not in part.split("\n")[0].lower()]
+
+
+def check_firm_part(lease, report):
+    """Asks only the program. What's firm is all that it can show with no assumption, whatever the rates."""
+    seen["firm reviews before a forecast"] += len(firm_part(report)) > 1
+    first = date.fromisoformat(re.search(r" on (\S{10}).*, forecast\n", report)[1])
+
+    def rerun(**changes):
+        return run(SimpleNamespace(**vars(lease) | changes))
+
+    assert firm_part(rerun(assumed={}, until=first - DAY).stdout) == firm_part(report)
+    assert "--assume" in rerun(assumed={}, until=first).stderr
+
+    rng = random.Random(report)
+    other = rerun(assumed={index: random_rates(rng) for index in lease.assumed})
+    if other.returncode == 1:
+        assert re.search(r"the review on (\S+)", other.stderr)[1] >= f"{first}", other
+    else:
+        assert firm_part(other.stdout) == firm_part(report), other
+
+
+def check_many(draw, seeds):
+    for seed in seeds:
+        lease = draw(random.Random(seed))
+        try:
+            check(lease)
+        except Exception:
+            print(f"seed {seed}, until {lease.until}, assuming {lease.assumed}:\n{lease.text}")
+            raise
+
+
+check_many(random_lease, range(1600))
 assert seen["accepted"] >= 1000, seen
 assert all(seen[case] >= 20 for case in [
     "rejected", "a figure is a day late", "published on the day", "limits cross", "no rent is left",
@@ -199,4 +268,12 @@ assert all(seen[case] >= 20 for case in [
     "change with keep excess", "change with clear excess", "new rent with keep excess", "new rent with clear excess",
     "a new rent leaves excess unsettled",
     "below its floor", "above its cap", "past a limit by less than 0.01", "past a limit that wasn't needed",
+]), seen
+
+seen.clear()
+check_many(running_lease, range(1600, 2200))
+assert seen["accepted"] >= 300, seen
+assert all(seen[case] >= 10 for case in [
+    "--assume is suggested", "a figure is a day late", "an estimate is a day late", "expected on the day",
+    "past the last rate", "a forecast with no estimate", "a warning in a forecast", "firm reviews before a forecast",
 ]), seen

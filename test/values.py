@@ -29,25 +29,26 @@ def rounded(amount, rounding):
     return -size if amount < 0 else size
 
 
-def number_text(value, min_places=0, separator=""):
+def number_text(value, min_places=0, separator="", forecast=False):
     rest = value.denominator
     while math.gcd(rest, 10) > 1:
         rest //= math.gcd(rest, 10)
-    places = min_places if rest == 1 else 6
-    while rest == 1 and (value * 10**places).denominator > 1:
+    in_full = rest == 1 and not (forecast and (value * 10**6).denominator > 1)
+    places = min_places if in_full else 6
+    while in_full and (value * 10**places).denominator > 1:
         places += 1
     units, decimals = divmod(math.floor(abs(value) * 10**places), 10**places)
     return "".join([
         "-" if value < 0 else "",
         format(units, separator),
         f".{decimals:0{places}}" if places else "",
-        "" if rest == 1 else "…",
+        "" if in_full else "…",
     ])
 
 
-def percent_text(value):
-    return number_text(value * 100) + "%"
+def percent_text(value, forecast=False):
+    return number_text(value * 100, forecast=forecast) + "%"
 
 
-def money_text(value):
-    return number_text(value, 2, ",")
+def money_text(value, forecast=False):
+    return number_text(value, 2, ",", forecast)
