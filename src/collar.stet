@@ -101,3 +101,14 @@ pub fn Collar.apply(self, change: Fraction, brought: Fraction) -> Outcome {
 
   Outcome { ..plain, applied, used: brought, carried: whole(0) }
 }
+
+pub proof fn nothing_is_left(
+  collar: Collar,
+  change: Fraction,
+  brought: Fraction,
+  outcome: Outcome,
+) {
+  require collar.gives(change, brought, outcome)
+  require collar.excess == :clear or (collar.excess != :carry and brought.top() == 0)
+  claim outcome.carried.top() == 0
+}

@@ -15,6 +15,12 @@ pub type Figures {
   latest_months: Map<Text, YearMonth> = Map(),
   pub readonly assumptions: List<Assumption> = [],
 }
+  claim every key, figure in @by_month {
+    key == (figure.index, figure.month)
+      and @latest_months.get(key.0) is some(latest)
+      and key.1 <= latest
+  }
+  claim every index, latest in @latest_months { @by_month.has((index, latest)) }
 
 // An expected date is none if it's after the year 9999.
 pub type Unavailable = missing | too_late(Figure) | expected_too_late(Date?)
@@ -54,6 +60,17 @@ pub fn Figures.estimate_for_review(
   month: YearMonth,
   review_date: Date,
 ) -> Estimate? {
+  // An estimate never stands in for a figure in the file, or fills a gap before one.
+  claim every listed_month: YearMonth {
+    if month <= listed_month and @listed(index, listed_month) is not none {
+      succeeds and result is none
+    }
+  }
+
+  claim if succeeds and result is some(estimate) {
+    estimate.latest.published <= estimate.expected <= review_date
+  }
+
   assumed = try @assumptions.first_where(one => one.index == index)
   latest_month = try @latest_month(index)
   months = latest_month.months_until(month)
@@ -66,7 +83,14 @@ pub fn Figures.estimate_for_review(
 }
 
 // Is none if there are no figures for this index.
-pub fn Figures.latest_month(self, index: Text) -> YearMonth? { @latest_months.get(index) }
+pub fn Figures.latest_month(self, index: Text) -> YearMonth? {
+  claim if result is some(latest) { @listed(index, latest) is not none }
+  claim every month: YearMonth {
+    if @listed(index, month) is not none { result is some(latest) and month <= latest }
+  }
+
+  @latest_months.get(index)
+}
 
 pub fn Figures.assume(edit self, take assumed: Assumption) {
   if @latest_month(assumed.index) is none { fail UnknownIndex { index: assumed.index } }

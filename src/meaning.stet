@@ -4,7 +4,7 @@ import time { YearMonth }
 import ./assumption { Assumption }
 import ./evaluation { Occasion }
 import ./expression { Definition, Expr, Extreme, Fact, Value }
-import ./figures { Figures }
+import ./figures { Figure, Figures }
 import ./fraction { Fraction, at_most, whole }
 import ./kinds { Operator }
 import ./rounding { Rounding }
@@ -85,10 +85,15 @@ pub spec fn Setting.most(self, extreme: Extreme, first: Expr, rest: [Expr], dept
 }
 
 // Whether they differ in nothing but figures that were published after the review. Those may have
-// any values, or not be there at all.
+// any values, or not be there at all, so long as estimates start from the same figures. Removing an
+// assumed index's late figure could let a review estimate it, and not be rejected.
 pub spec fn differ_only_in_late_figures(a: Setting, b: Setting) -> Bool {
   identical(a.occasion, b.occasion)
     and identical(a.definitions, b.definitions)
+    and identical(a.figures.assumptions, b.figures.assumptions)
+    and (every assumed in a.figures.assumptions {
+      a.known_latest(assumed.index) == b.known_latest(assumed.index)
+    })
     and every index: Text {
       every month: YearMonth { a.known_figure(index, month) == b.known_figure(index, month) }
     }
@@ -97,6 +102,34 @@ pub spec fn differ_only_in_late_figures(a: Setting, b: Setting) -> Bool {
 // No formula's value, and no rejection, depends on a figure that's published after its review.
 pub proof fn late_figures_make_no_difference(a: Setting, b: Setting, expr: Expr) {
   require differ_only_in_late_figures(a, b)
+  claim a.value(expr) == b.value(expr)
+
+  prove every index: Text {
+    every month: YearMonth { a.figure(index, month) == b.figure(index, month) }
+  } by {
+    same_figure(a, b, index, month)
+  }
+
+  same_value(a, b, expr)
+}
+
+proof fn same_figure(a: Setting, b: Setting, index: Text, month: YearMonth) {
+  require differ_only_in_late_figures(a, b)
+  claim a.figure(index, month) == b.figure(index, month)
+
+  prove a.known_figure(index, month) == b.known_figure(index, month)
+}
+
+spec fn have_same_figures(a: Setting, b: Setting) -> Bool {
+  identical(a.occasion, b.occasion)
+    and identical(a.definitions, b.definitions)
+    and every index: Text {
+      every month: YearMonth { a.figure(index, month) == b.figure(index, month) }
+    }
+}
+
+proof fn same_value(a: Setting, b: Setting, expr: Expr) {
+  require have_same_figures(a, b)
   decreases (expr.depth, 1, 0)
 
   claim a.value(expr) == b.value(expr)
@@ -105,18 +138,18 @@ pub proof fn late_figures_make_no_difference(a: Setting, b: Setting, expr: Expr)
     :literal(_) | :fact(_) => {}
     :named(position) => if a.definitions.get(position) is some(named)
         and named.formula.expr.depth < expr.depth {
-      late_figures_make_no_difference(a, b, named.formula.expr)
+      same_value(a, b, named.formula.expr)
     }
     :figure(_, inner) | :negated(inner) | :inverted(inner) | :rounded(inner, _) =>
-      late_figures_make_no_difference(a, b, inner)
+      same_value(a, b, inner)
     :binary(_, left, right) | :growth(left, right) => {
-      late_figures_make_no_difference(a, b, left)
-      late_figures_make_no_difference(a, b, right)
+      same_value(a, b, left)
+      same_value(a, b, right)
     }
     :choice(condition, if_true, if_false) => {
-      late_figures_make_no_difference(a, b, condition.expr)
-      late_figures_make_no_difference(a, b, if_true)
-      late_figures_make_no_difference(a, b, if_false)
+      same_value(a, b, condition.expr)
+      same_value(a, b, if_true)
+      same_value(a, b, if_false)
     }
     :extreme(extreme, first, rest) => same_extreme(a, b, extreme, first, rest, expr.depth)
   }
@@ -130,13 +163,13 @@ proof fn same_extreme(
   rest: [Expr],
   depth: Size,
 ) {
-  require differ_only_in_late_figures(a, b)
+  require have_same_figures(a, b)
   require first.depth < depth, every other in rest { other.depth < depth }
   decreases (depth, 0, rest.size)
 
   claim a.most(extreme, first, rest, depth) == b.most(extreme, first, rest, depth)
 
-  late_figures_make_no_difference(a, b, rest.last() else first)
+  same_value(a, b, rest.last() else first)
   if not rest.is_empty() {
     same_extreme(a, b, extreme, first, rest[..rest.size - 1], depth)
   }
@@ -145,6 +178,12 @@ proof fn same_extreme(
 spec fn Setting.known_figure(self, index: Text, month: YearMonth) -> Fraction? {
   figure = try @figures.listed(index, month)
   if figure.published <= @occasion.date { figure.value } else { none }
+}
+
+// The index's latest figure, unless it was published after the review.
+spec fn Setting.known_latest(self, index: Text) -> Figure? {
+  latest = try @figures.listed(index, try @figures.latest_month(index))
+  if latest.published <= @occasion.date { latest } else { none }
 }
 
 pub spec fn fact_value(fact: Fact, occasion: Occasion) -> Value {

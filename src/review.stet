@@ -210,6 +210,18 @@ fn limit(edit evaluation: Evaluation, formula: Formula?) -> Fraction? {
   evaluation.number((try formula).expr)
 }
 
+pub proof fn leaves_no_excess(
+  held: Review,
+  clause: Clause,
+  figures: Figures,
+  definitions: [Definition],
+) {
+  require held.follows(clause, figures, definitions), clause.ends_excess()
+  claim held.outcome.carried.top() == 0
+
+  collar.nothing_is_left(held.collar, held.change, held.brought, held.outcome)
+}
+
 // Changing `before` by `asked / before - 1` gives `asked`.
 proof fn change_leads_back(
   before: Fraction,

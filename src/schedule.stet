@@ -136,7 +136,12 @@ proof fn ended_excess_is_gone(reviews: [Review], lease: Lease, figures: Figures)
     if lease.clauses[lease.reviews[at].clause].ends_excess() { stand_alone(reviews[at + 1..]) }
   } by {
     if lease.clauses[lease.reviews[at].clause].ends_excess() {
-      prove reviews[at].outcome.carried.top() == 0
+      review.leaves_no_excess(
+        reviews[at],
+        lease.clauses[lease.reviews[at].clause],
+        figures,
+        lease.definitions,
+      )
       excess.balance_was_held_back(reviews[at + 1..])
     }
   }
