@@ -62,6 +62,11 @@ pub proof fn sum_is_larger(total: Fraction, start: Fraction, part: Fraction) {
   claim if part.top() > 0 { not at_most(total, start) }
 }
 
+pub proof fn sign_is_kept(a: Fraction, top: Int, bottom: Int) {
+  require a.equals(top, bottom), bottom > 0
+  claim (a.top() > 0) == (top > 0)
+}
+
 // A product doesn't depend on how its factors are written.
 pub proof fn product_is_exact(
   product: Fraction,
@@ -184,17 +189,64 @@ pub fn Fraction.in_steps(self, step: Fraction, mode: Round) -> Fraction {
 // put in lowest terms only once, since doing that for each year would make a long forecast slow.
 pub fn compounded(rates: [Fraction], years: Size) -> Fraction {
   require rates.size > 0
+  claim result.equals(grown_top(rates, years), grown_bottom(rates, years))
 
   listed = min(years, rates.size - 1)
-  last = rates[rates.size - 1]
-  var top = last.denominator.add(last.numerator).pow(years - listed)
-  var bottom = last.denominator.pow(years - listed)
-  for rate in rates[..listed] {
+  var top = Integer.from_int(1), bottom = Integer.from_int(1)
+  for done, rate in rates[..listed] {
+    invariant top.value() == grown_top(rates, done) and bottom.value() == grown_bottom(rates, done)
+
     top = top.mul(rate.denominator.add(rate.numerator))
     bottom = bottom.mul(rate.denominator)
   }
 
-  reduced(top, bottom)
+  last = rates[rates.size - 1]
+  proof last_rate_repeats(rates, listed, years - listed)
+  reduced(
+    top.mul(last.denominator.add(last.numerator).pow(years - listed)),
+    bottom.mul(last.denominator.pow(years - listed)),
+  )
+}
+
+// The first year is year 0.
+pub spec fn rate_in(rates: [Fraction], year: Int) -> Fraction {
+  require rates.size > 0, year >= 0
+
+  if year < rates.size { rates[year] } else { rates[rates.size - 1] }
+}
+
+// This and `grown_bottom` multiply by 1 + each year's rate, one year at a time.
+pub spec fn grown_top(rates: [Fraction], years: Int) -> Int {
+  require rates.size > 0
+  claim if every rate in rates { rate.bottom() + rate.top() > 0 } { result > 0 }
+
+  if years <= 0 { return 1 }
+  rate = rate_in(rates, years - 1)
+  grown_top(rates, years - 1) * (rate.bottom() + rate.top())
+}
+
+pub spec fn grown_bottom(rates: [Fraction], years: Int) -> Int {
+  require rates.size > 0
+  claim result > 0
+
+  if years <= 0 {
+    1
+  } else {
+    grown_bottom(rates, years - 1) * rate_in(rates, years - 1).bottom()
+  }
+}
+
+proof fn last_rate_repeats(rates: [Fraction], listed: Int, more: Int) {
+  require rates.size > 0, more == 0 or (more > 0 and listed == rates.size - 1)
+  decreases more
+
+  spec last = rates[rates.size - 1]
+  claim grown_top(rates, listed + more)
+    == grown_top(rates, listed) * big.power(last.bottom() + last.top(), more)
+  claim grown_bottom(rates, listed + more)
+    == grown_bottom(rates, listed) * big.power(last.bottom(), more)
+
+  if more > 0 { last_rate_repeats(rates, listed, more - 1) }
 }
 
 // Reads plain digits with an optional decimal point between them, such as 290.6.
