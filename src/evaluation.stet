@@ -36,6 +36,16 @@ pub spec fn has_no_late_figure(notes: [Note], review_date: Date) -> Bool {
 
 pub fn has_estimate(notes: [Note]) -> Bool { notes.any(note => note is :estimate(_)) }
 
+// Whether the first estimate is noted just when `value` can't be had without one. `firm` is what
+// the same formula gives with no assumptions.
+spec fn notes_any_estimate(before: [Note], after: [Note], value: Value, firm: Value?) -> Bool {
+  if has_estimate(after) {
+    has_estimate(before) or firm is none
+  } else {
+    not has_estimate(before) and firm == value
+  }
+}
+
 pub type Evaluation {
   pub readonly occasion: Occasion,
   pub readonly notes: List<Note> = [],
@@ -46,6 +56,10 @@ pub type Evaluation {
   claim has_no_late_figure(@notes, @occasion.date)
   claim every position, value in @known {
     position < @definitions.size and @setting().value(@definitions[position].formula.expr) == value
+  }
+  claim has_estimate(@notes) or every position, value in @known {
+    position < @definitions.size
+      and @setting().firm().value(@definitions[position].formula.expr) == value
   }
 
 pub spec fn Evaluation.setting(self) -> Setting {
@@ -68,6 +82,10 @@ pub fn Evaluation.number(edit self, expr: Expr) -> Fraction {
     @setting().value(expr) is none
   }
 
+  claim if succeeds {
+    notes_any_estimate(old @notes, @notes, :number(result), @setting().firm().value(expr))
+  }
+
   as_number(@value(expr))
 }
 
@@ -76,6 +94,9 @@ pub fn Evaluation.number(edit self, expr: Expr) -> Fraction {
 fn Evaluation.value(edit self, expr: Expr) -> Value {
   claim identical(@setting(), (old self).setting())
   claim if succeeds { @setting().value(expr) == result } else { @setting().value(expr) is none }
+  claim if succeeds {
+    notes_any_estimate(old @notes, @notes, result, @setting().firm().value(expr))
+  }
 
   match expr.form {
     :literal(value) => value
@@ -109,6 +130,12 @@ fn Evaluation.value(edit self, expr: Expr) -> Value {
       var best = @value(first)
       for done, candidate in rest {
         invariant @setting().most(extreme, first, rest[..done], expr.depth) == best
+        invariant notes_any_estimate(
+          old @notes,
+          @notes,
+          best,
+          @setting().firm().most(extreme, first, rest[..done], expr.depth),
+        )
 
         value = @value(candidate)
         is_better = if extreme == :max { is_above(value, best) } else { is_above(best, value) }
@@ -134,6 +161,9 @@ fn Evaluation.named(edit self, position: Size) -> Value {
   spec meant = (old self).setting().value((old @definitions)[position].formula.expr)
   claim if succeeds { meant == result } else { meant is none }
 
+  spec firm = (old self).setting().firm().value((old @definitions)[position].formula.expr)
+  claim if succeeds { notes_any_estimate(old @notes, @notes, result, firm) }
+
   if @known.get(position) is some(value) { return value }
   definition = @definitions[position]
   value = @value(definition.formula.expr)
@@ -154,6 +184,11 @@ fn Evaluation.figure(edit self, at: Size, index: Text, month: YearMonth) -> Frac
 
   spec meant = (old self).setting().figure(index, month)
   claim if succeeds { meant == result } else { meant is none }
+
+  // An estimate is noted just when the file has no figure.
+  claim if succeeds {
+    has_estimate(@notes) == (has_estimate(old @notes) or @figures.listed(index, month) is none)
+  }
 
   estimated = @figures.estimate_for_review(index, month, @occasion.date) catch e {
     fail @unavailable(at, index, month, e)

@@ -35,6 +35,8 @@ pub spec fn Figures.listed(self, index: Text, month: YearMonth) -> Figure? {
   @by_month.get((index, month))
 }
 
+pub spec fn Figures.without_assumptions(self) -> Figures { Figures { ..self, assumptions: [] } }
+
 // A figure that's published on the review date itself is in time.
 pub fn Figures.for_review(self, index: Text, month: YearMonth, review_date: Date) -> Figure {
   claim match @listed(index, month) {

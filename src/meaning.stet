@@ -12,6 +12,11 @@ import ./rounding { Rounding }
 // All that a formula can depend on.
 pub spec data Setting { occasion: Occasion, figures: Figures, definitions: [Definition] }
 
+// The same review as it would be with no `--assume`.
+pub spec fn Setting.firm(self) -> Setting {
+  Setting { ..self, figures: @figures.without_assumptions() }
+}
+
 // Is none if the review has to be rejected, or if the formula is one that the parser refuses.
 pub spec fn Setting.value(self, expr: Expr) -> Value? {
   decreases (expr.depth, 1, 0)

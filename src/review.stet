@@ -2,7 +2,7 @@
 import big
 import ./clause { Clause }
 import ./collar { Collar, Outcome }
-import ./evaluation { Evaluation, Note, Occasion, has_no_late_figure }
+import ./evaluation { Evaluation, Note, Occasion, has_estimate, has_no_late_figure }
 import ./expression { Definition, Formula, Value }
 import ./figures { Figures }
 import ./fraction { Fraction, at_most, whole }
@@ -109,6 +109,12 @@ pub fn hold(
       and not is_runaway(result.rent)
   }
 
+  // Its working has an estimate just when the file's figures alone wouldn't give this review.
+  claim if succeeds {
+    has_estimate(result.notes)
+      == not result.follows(clause, figures.without_assumptions(), definitions)
+  }
+
   // A review is rejected only if a formula has no value, it leaves excess unsettled, its limits
   // cross, or the rent would be nothing or a runaway.
   spec setting = Setting { occasion, figures, definitions }
@@ -137,6 +143,12 @@ pub fn hold(
 
   // This step and the one for the collar keep the proof quick.
   prove change_of(clause, setting) == change
+  prove if has_estimate(evaluation.notes) {
+    number_of(clause.basis.formula(), setting.firm()) is none
+  } else {
+    number_of(clause.basis.formula(), setting.firm()) == asked
+      and change_of(clause, setting.firm()) == change
+  }
 
   floor = limit(edit evaluation, clause.floor)
   cap = limit(edit evaluation, clause.cap)
@@ -158,6 +170,13 @@ pub fn hold(
 
   collar = Collar { floor, cap, excess: clause.excess }
   prove collar_of(clause, setting) == collar  // As for the change above.
+  prove if has_estimate(evaluation.notes) {
+    number_of(clause.basis.formula(), setting.firm()) is none
+      or collar_of(clause, setting.firm()) is none
+  } else {
+    collar_of(clause, setting.firm()) == collar
+  }
+
   outcome = collar.apply(change, brought)
   exact_rent = changed(occasion.rent, outcome.applied)
   prove if clause.basis is :new_rent(_) and outcome.applied == change {

@@ -43,6 +43,11 @@ pub fn build(lease: Lease, figures: Figures, until: Date? = none) -> Schedule {
 
   claim if succeeds { use_no_ended_excess(result.reviews, lease) }
 
+  // Nothing that depends on an estimate is firm, and nothing is a forecast until something does.
+  claim if succeeds {
+    marks_reviews(result, lease, figures) and marks_payments(result)
+  }
+
   claim if fails { review.hold failed _ }
 
   claim if succeeds {
@@ -76,6 +81,10 @@ pub fn build(lease: Lease, figures: Figures, until: Date? = none) -> Schedule {
   var end = lease.particulars.term.end, review_count = lease.reviews.size
   if until is some(day) and day < end {
     review_count = lease.reviews.partition_point(planned => planned.date <= day)
+
+    // This step keeps the proof quick.
+    prove every at, planned in lease.reviews { (at < review_count) == (planned.date <= day) }
+
     if lease.reviews.get(review_count) is some(next) { end = next.date }
     end = calendar.earlier(end, lease.particulars.payable.calendar.period_around(day).end)
   }
@@ -84,7 +93,58 @@ pub fn build(lease: Lease, figures: Figures, until: Date? = none) -> Schedule {
   proof excess.balance_was_held_back(reviews)
   proof ended_excess_is_gone(reviews, lease, figures)
   forecast_from = reviews.first_where(held => has_estimate(held.notes))?.occasion.date
-  Schedule { payments: bill(lease, reviews, end), reviews, end, forecast_from }
+  built = Schedule { payments: bill(lease, reviews, end), reviews, end, forecast_from }
+  proof forecasts_are_marked(built, lease, figures)
+  built
+}
+
+// Whether a review is firm just when it, and each before it, follows its clause with no
+// assumptions. So no assumed rate has any part in it.
+spec fn marks_reviews(schedule: Schedule, lease: Lease, figures: Figures) -> Bool {
+  schedule.reviews.size <= lease.reviews.size and every at, held in schedule.reviews {
+    schedule.is_forecast(held.occasion.date)
+      == any earlier in 0..=at { needs_assumptions(schedule.reviews, earlier, lease, figures) }
+  }
+}
+
+spec fn needs_assumptions(reviews: [Review], at: Int, lease: Lease, figures: Figures) -> Bool {
+  require 0 <= at < reviews.size <= lease.reviews.size
+
+  not reviews[at].follows(
+    lease.clauses[lease.reviews[at].clause],
+    figures.without_assumptions(),
+    lease.definitions,
+  )
+}
+
+// Whether a payment is a forecast just when it has a day on or after a forecast review.
+spec fn marks_payments(schedule: Schedule) -> Bool {
+  every payment in schedule.payments {
+    schedule.is_forecast(payment.days.start) == any held in schedule.reviews {
+      schedule.is_forecast(held.occasion.date) and held.occasion.date < payment.days.end
+    }
+  }
+}
+
+proof fn forecasts_are_marked(schedule: Schedule, lease: Lease, figures: Figures) {
+  require note_their_estimates(schedule.reviews, lease, figures)
+  require every at, held in schedule.reviews { held.occasion.date == lease.reviews[at].date }
+  require schedule.forecast_from
+    == schedule.reviews.first_where(held => has_estimate(held.notes))?.occasion.date
+  require every payment in schedule.payments {
+    payment.days.start < payment.days.end and every held in schedule.reviews {
+      payment.days.end <= held.occasion.date or held.occasion.date <= payment.days.start
+    }
+  }
+
+  claim marks_reviews(schedule, lease, figures)
+  claim marks_payments(schedule)
+}
+
+spec fn note_their_estimates(reviews: [Review], lease: Lease, figures: Figures) -> Bool {
+  reviews.size <= lease.reviews.size and every at, held in reviews {
+    has_estimate(held.notes) == needs_assumptions(reviews, at, lease, figures)
+  }
 }
 
 // Whether these are the lease's first reviews, each held on its own date and by its own clause.
@@ -152,6 +212,8 @@ fn hold_reviews(lease: Lease, count: Size, figures: Figures) -> List<Review> {
   claim if succeeds {
     result.size == count and follow_the_lease(result, lease, figures) and use_no_late_figure(result)
   }
+
+  claim if succeeds { note_their_estimates(result, lease, figures) }
 
   start = lease.particulars
   var reviews = List<Review>()
