@@ -112,6 +112,7 @@ it's a percentage. So `(a / b - 1) * 100%` is a percentage, and `money(50,000) *
 
 A named value is worked out afresh at each review that uses it. Nothing is rounded unless you say so.
 In the working, a number whose decimals never end is cut short with `…`, but its exact value is used.
+In a forecast's working, so is any with more than six decimals.
 
 ## Index figures
 
@@ -119,6 +120,9 @@ A review may use a figure that was published on or before its date. If it needs 
 is rejected, even though the figure is in your file. A review needs only the figures that it reaches:
 not those in a branch that isn't taken, in a name that isn't used, or after an `and` or an `or` whose
 answer is already known.
+
+With `--assume`, a month after an index's latest is estimated, and the review is a forecast.
+[README.md](README.md#forecasts) has the rules.
 
 ## Part periods
 

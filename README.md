@@ -23,6 +23,7 @@ The first run prints [examples/shop.txt](examples/shop.txt). The example's figur
   `RPI,2022-03,321.0,2022-04-13`. Leave the file out if the lease uses no index.
 - `--until DATE` leaves out the reviews and payment periods that begin after that day. Use it for a
   running lease, whose later figures don't exist yet.
+- `--assume RPI=3%` forecasts those later reviews instead, as described below.
 - `--csv` prints just the payments, for a spreadsheet.
 
 A rejected lease prints no schedule, only the reason:
@@ -32,6 +33,29 @@ A rejected lease prints no schedule, only the reason:
 The exit code is 1 if the lease or the figures are rejected, 2 for a wrong command line or a file
 that can't be read, and 3 if the output couldn't be written.
 
+## Forecasts
+
+`--assume RPI=3%` gives an index's yearly change after its latest month in the figures file.
+`--assume RPI=4%,3%,2.5%` gives the first year after that month, the second, and then every later one.
+Each index has its own `--assume`, and needs at least one figure. A rate must be above -100%.
+
+A review that reaches a later month then uses an estimate. Each whole year compounds at its rate, and
+the months that remain get their twelfths of the next year's. So 200 at 6% is 212 after 12 months, and
+215.18 after 15. Nothing is rounded. A gap before the latest month, or a late figure, is still rejected.
+
+    Review 2 on 2025-05-01 (Clause 5.2), forecast
+      Figure    RPI for 2024-03 = 327, published 2024-04-17
+      Estimate  RPI for 2025-03 = 340.08, from 327 for 2024-03, expected 2025-04-17
+
+An estimate is expected on the latest figure's publication date, moved on by as many months. If that's
+after the review date, the lease is rejected now, as it would be when the day came.
+
+The first review that reaches an estimate is a forecast. So is every later review, and each payment
+for days from its date on. The rest are firm. Forecast payments have a table and a total of their own,
+headed `Forecast payments, not to be billed`, and with `--assume`, `--csv` has a last column, `status`,
+which is `firm` or `forecast`. A forecast's working cuts each value short after six decimals with `…`,
+but its exact value is used.
+
 ## What it can't catch
 
 - **A carrying `change` that measures from a fixed base** can't be told from a right one, so it's
@@ -39,12 +63,13 @@ that can't be read, and 3 if the output couldn't be written.
   or use `new rent`. Likewise, `keep excess` is taken at its word, even on a rent that has caught up.
 - **Huge numbers.** A review whose rounded rent has more than 100 digits before the point is rejected.
   Other computed numbers have no limit, so named values that keep squaring one another, for example,
-  can still take all of the time or memory that there is.
+  can still take all of the time or memory that there is. An exact estimate grows with each year and
+  each decimal of its rate, so a forecast over several thousand years can take minutes.
 
 ## What's proved, and what's only tested
 
-The proofs begin with the lease and the figures as they were read, and end with the schedule before
-it's written out. They hold for every run that finishes, with or without `--until`.
+The proofs begin with the lease, the figures and the assumptions as they were read, and end with the
+schedule before it's written out. They hold for every run that finishes, with or without `--until`.
 
 Proved:
 - **Dates.** Each date of each clause has one review, in date order and within the term.
@@ -52,7 +77,14 @@ Proved:
   that the last one left. Its change, floor and cap are the values of that clause's formulas, as
   [src/meaning.stet](src/meaning.stet) defines them.
 - **Late figures.** A review that needs a figure published after its date is rejected. Changing or
-  removing such figures makes no difference to the value of any formula at that review.
+  removing such figures makes no difference to the value of any formula at that review, unless it
+  changes whether an assumed index's latest figure is one of them.
+- **Estimates** are made only for an assumed index, and a month after all of its figures. Each is
+  exactly what the rule above gives from the latest figure, and is above zero if that is. A review that
+  needs one is rejected if it's expected, or that figure was published, after the review's date.
+- **Forecasts.** A review is firm exactly when it and all before it follow their clauses from the
+  file's figures alone, so no assumed rate has any part in it. A payment is firm exactly when all its
+  days come before the first forecast review. Showing them as firm or forecast is only tested.
 - **Limits.** The percentage that's applied is never above the cap or below the floor.
 - **Warnings.** The amount for a warning is found exactly when the rounded rent is 0.01 or more past
   the old rent changed by a limit, and is the exact difference. Printing it is only tested.
@@ -80,7 +112,7 @@ The rules on limits and excess are about percentages, and not about the rent tha
 can still take a rent past a limit, and the working then has a `Warning` line.
 
 Only tested:
-- Reading the command line, leases and figures, and passing them to the proved code.
+- Reading the command line, assumptions, leases and figures, and passing them to the proved code.
   That includes operator precedence, the kinds of value, the dates in a series of reviews, and which
   payment days a lease's words give.
 - Finding a date's month and moving a month, which the proofs leave to Stet's library.
@@ -89,7 +121,9 @@ Only tested:
 
 test/model.py compares the CSV, every line of the working and each rejection with a separate
 day-by-day model on 1,600 random leases. They have up to four clauses, random formulas and every way
-of giving payment days. test/long_lease.py runs a 999-year lease, which takes about a second.
+of giving payment days. It does the same for 600 more whose figures stop early, most with `--assume`,
+and checks that their firm part is the same at other rates, and with no assumption.
+test/long_lease.py runs a 999-year lease and forecasts it, which each take about a second.
 
 Checked as the program runs, which stops if one is ever false: that a fraction keeps its value when
 it's put in lowest terms, that a formula's values are of the kinds that the parser found, and that no
