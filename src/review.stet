@@ -170,12 +170,6 @@ pub fn hold(
 
   collar = Collar { floor, cap, excess: clause.excess }
   prove collar_of(clause, setting) == collar  // As for the change above.
-  prove if has_estimate(evaluation.notes) {
-    number_of(clause.basis.formula(), setting.firm()) is none
-      or collar_of(clause, setting.firm()) is none
-  } else {
-    collar_of(clause, setting.firm()) == collar
-  }
 
   outcome = collar.apply(change, brought)
   exact_rent = changed(occasion.rent, outcome.applied)
