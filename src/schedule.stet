@@ -81,10 +81,6 @@ pub fn build(lease: Lease, figures: Figures, until: Date? = none) -> Schedule {
   var end = lease.particulars.term.end, review_count = lease.reviews.size
   if until is some(day) and day < end {
     review_count = lease.reviews.partition_point(planned => planned.date <= day)
-
-    // This step keeps the proof quick.
-    prove every at, planned in lease.reviews { (at < review_count) == (planned.date <= day) }
-
     if lease.reviews.get(review_count) is some(next) { end = next.date }
     end = calendar.earlier(end, lease.particulars.payable.calendar.period_around(day).end)
   }
@@ -95,6 +91,16 @@ pub fn build(lease: Lease, figures: Figures, until: Date? = none) -> Schedule {
   forecast_from = reviews.first_where(held => has_estimate(held.notes))?.occasion.date
   built = Schedule { payments: bill(lease, reviews, end), reviews, end, forecast_from }
   proof forecasts_are_marked(built, lease, figures)
+
+  // This step keeps the proof quick.
+  prove if until is some(day) and day < lease.particulars.term.end {
+    every payment in built.payments { payment.days.start <= day }
+  } by {
+    if until is some(day) {
+      begin_by(built, lease, day, lease.particulars.payable.calendar.period_around(day))
+    }
+  }
+
   built
 }
 
@@ -145,6 +151,21 @@ spec fn note_their_estimates(reviews: [Review], lease: Lease, figures: Figures) 
   reviews.size <= lease.reviews.size and every at, held in reviews {
     has_estimate(held.notes) == needs_assumptions(reviews, at, lease, figures)
   }
+}
+
+// Each payment but the first begins on a payment day or at a review, and neither comes between
+// `day` and the schedule's end.
+proof fn begin_by(schedule: Schedule, lease: Lease, day: Date, period: Period) {
+  require lease.particulars.term.start <= day, period.start <= day, schedule.end <= period.end
+  require lease.particulars.payable.calendar.has_period(period)
+  require schedule.end <= next_change(lease, schedule.reviews.size)
+  require every count in 0..schedule.reviews.size { next_change(lease, count) <= day }
+  require covers(schedule.payments, lease.particulars.term.start, schedule.end)
+  require every payment in schedule.payments {
+    payment.days.end <= schedule.end and is_right(payment, lease, schedule.reviews)
+  }
+
+  claim every payment in schedule.payments { payment.days.start <= day }
 }
 
 // Whether these are the lease's first reviews, each held on its own date and by its own clause.
@@ -275,6 +296,7 @@ fn bill(lease: Lease, reviews: [Review], end: Date) -> List<Payment> {
 
   claim covers(result, lease.particulars.term.start, end)
   claim every payment in result { is_right(payment, lease, reviews) }
+  claim every payment in result { payment.days.end <= end }
 
   start = lease.particulars
   var payments = List<Payment>(), since = start.term.start, rent = start.rent
@@ -287,6 +309,7 @@ fn bill(lease: Lease, reviews: [Review], end: Date) -> List<Payment> {
     }
 
     invariant every payment in payments { is_right(payment, lease, reviews) }
+    invariant every payment in payments { payment.days.end <= since }
 
     days = Period { start: since, end: held.occasion.date }
     payments.append(start.payable.bill(Stretch { days, rent }, start.term))
