@@ -86,6 +86,10 @@ pub fn build(lease: Lease, figures: Figures, until: Date? = none) -> Schedule {
   }
 
   reviews = hold_reviews(lease, review_count, figures)
+
+  // This step keeps the proof quick.
+  prove note_their_estimates(reviews, lease, figures)
+
   proof excess.balance_was_held_back(reviews)
   proof ended_excess_is_gone(reviews, lease, figures)
   forecast_from = reviews.first_where(held => has_estimate(held.notes))?.occasion.date
@@ -134,7 +138,7 @@ spec fn marks_payments(schedule: Schedule) -> Bool {
 
 proof fn forecasts_are_marked(schedule: Schedule, lease: Lease, figures: Figures) {
   require note_their_estimates(schedule.reviews, lease, figures)
-  require every at, held in schedule.reviews { held.occasion.date == lease.reviews[at].date }
+  require every at, held in schedule.reviews { held.occasion.date == next_change(lease, at) }
   require schedule.forecast_from
     == schedule.reviews.first_where(held => has_estimate(held.notes))?.occasion.date
   require every payment in schedule.payments {
