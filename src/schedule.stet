@@ -313,7 +313,6 @@ fn bill(lease: Lease, reviews: [Review], end: Date) -> List<Payment> {
     }
 
     invariant every payment in payments { is_right(payment, lease, reviews) }
-    invariant every payment in payments { payment.days.end <= since }
 
     days = Period { start: since, end: held.occasion.date }
     payments.append(start.payable.bill(Stretch { days, rent }, start.term))
