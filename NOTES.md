@@ -1,11 +1,15 @@
 # Notes
 
 ## Open questions about the spec
-None.
+**What should a review do with a revision that's published after its date?** The ticket on revisions
+says to use the newest publication, but rule 1 forbids using that one. So a review, or an estimate for
+it, uses the newest that was published on or before its date, and its working doesn't mention later
+ones. The other way to keep rule 1 is to reject the lease, but then a new download could stop a rent
+that has already been billed from being shown, until rows were deleted by hand.
 
 ## Rules that must always hold
-1. No rent depends on a figure published after its review date. Such a clause is rejected, with the
-   figure and both dates named.
+1. No rent depends on a figure, or a revision, published after its review date. A clause that needs a
+   figure that hadn't been published at all by then is rejected, with the figure and both dates named.
 2. The change applied at a review is never above its cap or below its floor.
 3. Carried-forward excess is used only once, and only where a later review has room under its cap.
    It leaves the balance only by being used or by `clear excess`. It's never used after a `new rent`
@@ -20,6 +24,10 @@ None.
 9. An estimate never replaces a figure in the file, and never lets a review rest on anything published
    or expected after its date.
 10. Without `--assume`, nothing is estimated, and the schedule says nothing of forecasts.
+11. The order of the rows in the figures file never changes a schedule.
+12. The working shows the publication that each rent really came from.
+13. A figures file with no revisions gives the schedule and the exit code that it gave before
+    revisions were accepted.
 
 ## Other rules that a user would notice
 LANGUAGE.md gives the language's rules. Besides those:
@@ -38,13 +46,20 @@ LANGUAGE.md gives the language's rules. Besides those:
   2021-02-28 at 10,000 a year costs 10,027.40, since its second year begins on 28 February.
 - A review cuts its payment period in two even if the rent doesn't change.
 - A figure must be above zero, and can't be published before the month that it measures begins.
-- Two figures for one index and month are refused, even if one is a revision.
+- A month's first publication is the earliest that the file has, and each later one is a revision.
+  If they're all too late for a review, the rejection gives the first one's date.
+- Two rows with the same index, month and publication date are refused, even if their values agree.
+  The message gives the second row's line, the index, the month and that date.
+- A revision's line in the working ends with the value published just before it, even if that's equal.
+- An estimate's expected date is counted from the first publication of its index's latest month. Its
+  value starts from that month's newest publication by the review date.
 - An index's name must match the figures file exactly. The file's columns may be in any order, and
   extra ones are ignored. Each of the four that matter may appear only once.
 - A missing figure rejects the lease, unless it's for a month after the latest of an index that has an
   `--assume`. No other month's figure is used in its place.
-- An index's latest month is the last that the file measures, whenever it was published. So if that
-  figure is too late for a review, so is every estimate, and none is made from an earlier figure.
+- An index's latest month is the last that the file measures, whenever it was published. So if its
+  first publication is too late for a review, so is every estimate, and none is made from an earlier
+  month.
 - A rate in `--assume` is plain digits and `%`, with a point or a minus sign if needed, and no spaces,
   plus sign or thousands commas. The index's name is all that comes before the last `=`.
 - A malformed or repeated `--assume` is reported before any file is read.
