@@ -174,9 +174,9 @@ fn Evaluation.named(edit self, position: Size) -> Value {
 
 fn Evaluation.figure(edit self, at: Size, index: Text, month: YearMonth) -> Fraction {
   // A formula gets a listed figure's value exactly when the figure was published in time.
-  claim if (old self).figures.listed(index, month) is some(listed) {
-    if listed.published <= (old @occasion).date {
-      succeeds and result == listed.value
+  claim if (old self).figures.listed(index, month) is some(history) {
+    if history.last_where(one => one.published <= (old @occasion).date) is some(newest) {
+      succeeds and result == newest.value
     } else {
       fails
     }
@@ -215,7 +215,7 @@ fn Evaluation.unavailable(
   why: Unavailable,
 ) -> Problem {
   reason = match why {
-    :too_late(late) => "which wasn't published until {late.published}"
+    :too_late(day) => "which wasn't published until {day}"
     :expected_too_late(some(day)) => "which isn't expected until {day}"
     :expected_too_late(none) => "which isn't expected until after 9999-12-31"
     :missing => match @figures.latest_month(index) {

@@ -5,25 +5,37 @@ import time { Date, YearMonth }
 import ./assumption { Assumption }
 import ./fraction { Fraction }
 
+// One row of the file. A month's earliest is its first publication, and the rest are revisions.
+pub data Publication { value: Fraction, published: Date }
+
+// A month's figure as it stood on a review's date.
 pub data Figure { index: Text, month: YearMonth, value: Fraction, published: Date }
 
 // Stands for a figure that's yet to come. It's made from `latest`, its index's last in the file.
 pub data Estimate { month: YearMonth, value: Fraction, expected: Date, latest: Figure }
 
 pub type Figures {
-  by_month: Map<(Text, YearMonth), Figure>,
+  by_month: Map<(Text, YearMonth), List<Publication>>,
   latest_months: Map<Text, YearMonth> = Map(),
   pub readonly assumptions: List<Assumption> = [],
 }
-  claim every key, figure in @by_month {
-    key == (figure.index, figure.month)
+  claim every key, history in @by_month {
+    history.size > 0
+      and is_oldest_first(history)
       and @latest_months.get(key.0) is some(latest)
       and key.1 <= latest
   }
   claim every index, latest in @latest_months { @by_month.has((index, latest)) }
 
-// An expected date is none if it's after the year 9999.
-pub type Unavailable = missing | too_late(Figure) | expected_too_late(Date?)
+pub spec fn is_oldest_first(history: [Publication]) -> Bool {
+  every later in 0..history.size {
+    every earlier in 0..later { history[earlier].published < history[later].published }
+  }
+}
+
+// `too_late` has the date of the first publication. An expected date is none if it's after the year
+// 9999.
+pub type Unavailable = missing | too_late(Date) | expected_too_late(Date?)
 
 pub data UnknownIndex { index: Text }
 
@@ -31,28 +43,35 @@ pub data BadRow { line: Int, message: Text }
 
 pub fn Figures.empty() -> Figures { Figures { by_month: Map() } }
 
-pub spec fn Figures.listed(self, index: Text, month: YearMonth) -> Figure? {
+pub spec fn Figures.listed(self, index: Text, month: YearMonth) -> List<Publication>? {
   @by_month.get((index, month))
 }
 
 pub spec fn Figures.without_assumptions(self) -> Figures { Figures { ..self, assumptions: [] } }
 
-// A figure that's published on the review date itself is in time.
+// Gives the month's newest publication by the review date. One on that date itself is in time.
 pub fn Figures.for_review(self, index: Text, month: YearMonth, review_date: Date) -> Figure {
   claim match @listed(index, month) {
     none => fails Unavailable.missing
-    some(figure) => if figure.published > review_date {
-      fails Unavailable.too_late(figure)
+    some(history) => if history[0].published > review_date {
+      first = history[0].published
+      fails Unavailable.too_late(first)
     } else {
-      succeeds and result == figure
+      succeeds
+        and history.has(Publication { value: result.value, published: result.published })
+        and every other in history {
+          other.published <= result.published or other.published > review_date
+        }
     }
   }
 
   claim if succeeds { result.published <= review_date }
 
-  figure = @by_month.get((index, month)) else fail Unavailable.missing
-  if figure.published > review_date { fail Unavailable.too_late(figure) }
-  figure
+  history = @by_month.get((index, month)) else fail Unavailable.missing
+  in_time = history.partition_point(one => one.published <= review_date)
+  if in_time == 0 { fail Unavailable.too_late(history[0].published) }
+  newest = history[in_time - 1]
+  Figure { index, month, value: newest.value, published: newest.published }
 }
 
 // Is none unless the index has an assumption, and the month is after its latest.
@@ -70,7 +89,7 @@ pub fn Figures.estimate_for_review(
   }
 
   claim if succeeds and result is some(estimate) {
-    estimate.latest.published <= estimate.expected <= review_date
+    estimate.latest.published <= review_date and estimate.expected <= review_date
   }
 
   assumed = try @assumptions.first_where(one => one.index == index)
@@ -78,9 +97,11 @@ pub fn Figures.estimate_for_review(
   months = latest_month.months_until(month)
   if months <= 0 { return none }
 
-  latest = @by_month.get((index, latest_month)) else panic("an index's latest month has a figure")
-  expected = latest.published.plus_months(months) else fail Unavailable.expected_too_late(none)
+  // A revision doesn't delay the months that follow, so they're counted from the first publication.
+  history = @by_month.get((index, latest_month)) else panic("an index's latest month has a figure")
+  expected = history[0].published.plus_months(months) else fail Unavailable.expected_too_late(none)
   if expected > review_date { fail Unavailable.expected_too_late(expected) }
+  latest = @for_review(index, latest_month, review_date)
   Estimate { month, value: assumed.value_after(latest.value, months), expected, latest }
 }
 
@@ -99,13 +120,18 @@ pub fn Figures.assume(edit self, take assumed: Assumption) {
   @assumptions.push(assumed)
 }
 
-fn Figures.add(edit self, take figure: Figure) {
+// Returns false if the month already has a publication on that day.
+fn Figures.add(edit self, figure: Figure) -> Bool {
   if @latest_month(figure.index) is not some(latest) or latest < figure.month {
     @latest_months[figure.index] = figure.month
   }
 
   key = (figure.index, figure.month)
-  @by_month[key] = figure
+  edit history = @by_month.get_or_insert(key, [])
+  at = history.partition_point(one => one.published < figure.published)
+  if history.get(at) is some(next) and next.published == figure.published { return false }
+  history.insert(at, Publication { value: figure.value, published: figure.published })
+  true
 }
 
 // Reads CSV with the columns index, month, value and published. Any others are ignored.
@@ -152,14 +178,12 @@ fn read_rows(text: Str) -> Figures {
     if rows.row.all(cell => cell.is_blank()) { continue }
 
     figure = read_figure(rows, columns)
-    if figures.by_month.has((figure.index, figure.month)) {
+    if not figures.add(figure) {
       fail bad_row(
         rows,
-        "{figure.index} for {figure.month} is given twice; keep the one that the lease calls for",
+        "{figure.index} for {figure.month} is given twice with the publication date {figure.published}",
       )
     }
-
-    figures.add(figure)
   }
 
   figures

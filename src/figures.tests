@@ -34,8 +34,8 @@ test "a bad row is refused with its line" {
     .starts_with("2: in the value column")
   expect refusal("{header}RPI,2024-01,1,2023-02-14")
     == "2: RPI for 2024-01 can't have been published on 2023-02-14, before that month"
-  expect refusal("{header}RPI,2024-01,1,2024-02-14\nRPI,2024-01,2,2024-03-14")
-    == "3: RPI for 2024-01 is given twice; keep the one that the lease calls for"
+  expect refusal("{header}RPI,2024-01,1,2024-02-14\nRPI,2024-01,2,2024-02-14")
+    == "3: RPI for 2024-01 is given twice with the publication date 2024-02-14"
   expect refusal("{header}RPI,2024-01,{each("1", "1,020.5,2024-02-14")}")
     == "2: a row has a different number of cells than the header"
 }
@@ -134,4 +134,54 @@ test "an estimate can be used from the day that it's expected" {
 
 test "an index needs a figure to have an assumption" {
   expect assuming(to_december, ["RPI=3%", "RIP=3%"]) fails UnknownIndex { index: "RIP" }
+}
+
+const revised_twice = """
+  index,month,value,published
+  RPI,2024-01,202,2024-04-10
+  RPI,2024-01,205,2024-06-12
+  RPI,2023-12,199,2024-07-01
+  RPI,2024-01,200,2024-02-14
+
+  """
+
+test "a review uses the newest publication by its date" {
+  (review, value, published) = each(
+    ("2024-02-14", 200, "2024-02-14"),
+    ("2024-04-09", 200, "2024-02-14"),
+    ("2024-04-10", 202, "2024-04-10"),
+    ("2024-06-11", 202, "2024-04-10"),
+    ("2024-06-12", 205, "2024-06-12"),
+    ("9998-12-31", 205, "2024-06-12"),
+  )
+
+  figure = read(revised_twice).for_review("RPI", month("2024-01"), date(review))
+  expect figure.value == fraction.whole(value) and figure.published == date(published)
+}
+
+test "if every publication is late, the first is the one that's named" {
+  expect read(revised_twice)
+    .for_review("RPI", month("2024-01"), date("2024-02-13")) fails Unavailable.too_late(
+      date("2024-02-14")
+    )
+}
+
+test "a second row with the same publication date is refused, even if it agrees" {
+  published = each("2024-02-14", "2024-04-10", "2024-06-12")
+  expect refusal("{revised_twice}RPI,2024-01,{each(200, 202, 205)},{published}")
+    == "6: RPI for 2024-01 is given twice with the publication date {published}"
+  expect refusal("{revised_twice}{each("CPI,2024-01", "RPI,2023-12")},1,{published}") == "accepted"
+}
+
+test "a revision is checked like any other row" {
+  expect refusal("{revised_twice}RPI,2024-01,0,2024-03-01").starts_with("6: in the value column")
+  expect refusal("{revised_twice}RPI,2024-01,1,2023-12-31").ends_with("before that month")
+}
+
+test "an estimate starts from the newest value by its review, and is due as if unrevised" {
+  (review, value) = each(("2024-03-14", "201"), ("2024-04-10", "203.01"), ("2025-01-01", "206.025"))
+  estimate =
+    assuming(revised_twice, ["RPI=6%"]).estimate_for_review("RPI", month("2024-02"), date(review))
+  expect estimate?.value == fraction.read(value)
+  expect estimate?.expected == date("2024-03-14")
 }

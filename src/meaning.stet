@@ -4,7 +4,7 @@ import time { YearMonth }
 import ./assumption { Assumption }
 import ./evaluation { Occasion }
 import ./expression { Definition, Expr, Extreme, Fact, Value }
-import ./figures { Figure, Figures }
+import ./figures { Figures, Publication }
 import ./fraction { Fraction, at_most, whole }
 import ./kinds { Operator }
 import ./rounding { Rounding }
@@ -56,16 +56,17 @@ pub spec fn Setting.value(self, expr: Expr) -> Value? {
   }
 }
 
-// A figure in the file is never estimated, even if it's too late for the review.
+// A figure in the file is never estimated, even if it's too late for the review. An estimate starts
+// from the latest month's newest value, but is expected by that month's first publication.
 pub spec fn Setting.figure(self, index: Text, month: YearMonth) -> Fraction? {
-  if @figures.listed(index, month) is not none { return @known_figure(index, month) }
+  if @figures.listed(index, month) is not none { return @known_history(index, month).last()?.value }
   assumed = try @figures.assumptions.first_where(one => one.index == index)
   latest_month = try @figures.latest_month(index)
-  latest = try @figures.listed(index, latest_month)
+  known = @known_history(index, latest_month)
   months = latest_month.months_until(month)
-  expected = try latest.published.plus_months(months)
+  expected = try (try known.first()).published.plus_months(months)
   if months > 0 and expected <= @occasion.date {
-    estimated(assumed, latest.value, months)
+    estimated(assumed, (try known.last()).value, months)
   } else {
     none
   }
@@ -89,9 +90,10 @@ pub spec fn Setting.most(self, extreme: Extreme, first: Expr, rest: [Expr], dept
   }
 }
 
-// Whether they differ in nothing but figures that were published after the review. Those may have
-// any values, or not be there at all, so long as estimates start from the same figures. Removing an
-// assumed index's late figure could let a review estimate it, and not be rejected.
+// Whether they differ in nothing but figures and revisions that were published after the review.
+// Those may have any values, or not be there at all, so long as estimates start from the same
+// month. Removing an assumed index's late month could let a review estimate it, and not be
+// rejected.
 pub spec fn differ_only_in_late_figures(a: Setting, b: Setting) -> Bool {
   identical(a.occasion, b.occasion)
     and identical(a.definitions, b.definitions)
@@ -100,7 +102,9 @@ pub spec fn differ_only_in_late_figures(a: Setting, b: Setting) -> Bool {
       a.known_latest(assumed.index) == b.known_latest(assumed.index)
     })
     and every index: Text {
-      every month: YearMonth { a.known_figure(index, month) == b.known_figure(index, month) }
+      every month: YearMonth {
+        a.known_history(index, month) == b.known_history(index, month)
+      }
     }
 }
 
@@ -122,7 +126,7 @@ proof fn same_figure(a: Setting, b: Setting, index: Text, month: YearMonth) {
   require differ_only_in_late_figures(a, b)
   claim a.figure(index, month) == b.figure(index, month)
 
-  prove a.known_figure(index, month) == b.known_figure(index, month)
+  prove a.known_history(index, month) == b.known_history(index, month)
 }
 
 spec fn have_same_figures(a: Setting, b: Setting) -> Bool {
@@ -180,15 +184,16 @@ proof fn same_extreme(
   }
 }
 
-spec fn Setting.known_figure(self, index: Text, month: YearMonth) -> Fraction? {
-  figure = try @figures.listed(index, month)
-  if figure.published <= @occasion.date { figure.value } else { none }
+// What had been published for the month by the review's date, oldest first.
+pub spec fn Setting.known_history(self, index: Text, month: YearMonth) -> [Publication] {
+  history = @figures.listed(index, month) else return []
+  history.filter(one => one.published <= @occasion.date)
 }
 
-// The index's latest figure, unless it was published after the review.
-spec fn Setting.known_latest(self, index: Text) -> Figure? {
-  latest = try @figures.listed(index, try @figures.latest_month(index))
-  if latest.published <= @occasion.date { latest } else { none }
+// The index's latest month, unless it was first published after the review.
+spec fn Setting.known_latest(self, index: Text) -> YearMonth? {
+  latest = try @figures.latest_month(index)
+  if @known_history(index, latest).is_empty() { none } else { latest }
 }
 
 pub spec fn fact_value(fact: Fact, occasion: Occasion) -> Value {
