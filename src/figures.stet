@@ -9,7 +9,13 @@ import ./fraction { Fraction }
 pub data Publication { value: Fraction, published: Date }
 
 // A month's figure as it stood on a review's date.
-pub data Figure { index: Text, month: YearMonth, value: Fraction, published: Date }
+pub data Figure {
+  index: Text,
+  month: YearMonth,
+  value: Fraction,
+  published: Date,
+  revised_from: Fraction? = none,  // The value that was published just before, if there was one.
+}
 
 // Stands for a figure that's yet to come. It's made from `latest`, its index's last in the file.
 pub data Estimate { month: YearMonth, value: Fraction, expected: Date, latest: Figure }
@@ -71,7 +77,8 @@ pub fn Figures.for_review(self, index: Text, month: YearMonth, review_date: Date
   in_time = history.partition_point(one => one.published <= review_date)
   if in_time == 0 { fail Unavailable.too_late(history[0].published) }
   newest = history[in_time - 1]
-  Figure { index, month, value: newest.value, published: newest.published }
+  revised_from = history.get(in_time - 2)?.value
+  Figure { index, month, value: newest.value, published: newest.published, revised_from }
 }
 
 // Is none unless the index has an assumption, and the month is after its latest.

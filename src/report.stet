@@ -5,7 +5,7 @@ import ./calendar { Period }
 import ./clause { Clause }
 import ./evaluation { Note }
 import ./expression { Formula }
-import ./figures { Estimate, Figures }
+import ./figures { Estimate, Figure, Figures }
 import ./fraction { Fraction, Length, whole }
 import ./lease { Lease }
 import ./overshoot
@@ -116,10 +116,7 @@ fn warning(gap: Fraction, side: Str, length: Length) -> List<Text> {
 
 fn note_step(note: Note, length: Length) -> List<Text> {
   match note {
-    :figure(figure) => step(
-      "Figure",
-      "{figure.index} for {figure.month} = {figure.value.text(length: length)}, published {figure.published}",
-    )
+    :figure(figure) => step("Figure", figure_text(figure, length))
     :estimate(Estimate { month, value, expected, latest }) => step(
       "Estimate",
       "{latest.index} for {month} = {value.text(length: length)}, from {latest.value.text(length: length)} for {latest.month}, expected {expected}",
@@ -128,6 +125,16 @@ fn note_step(note: Note, length: Length) -> List<Text> {
       step("Value", "{name} = {equation(formula, value.text(kind, length))}")
     :condition(formula, holds) => step("Condition", "{formula}: {if holds { "yes" } else { "no" }}")
   }
+}
+
+fn figure_text(figure: Figure, length: Length) -> Text {
+  revision = if figure.revised_from is some(replaced) {
+    ", revised from {replaced.text(length: length)}"
+  } else {
+    ""
+  }
+
+  "{figure.index} for {figure.month} = {figure.value.text(length: length)}, published {figure.published}{revision}"
 }
 
 // A formula that's just its own value isn't repeated.
