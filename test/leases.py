@@ -22,6 +22,7 @@ def random_lease(rng):
         rounding=(rng.choice(["0.01", "0.05", "1"]), rng.choice(list(MODES))),
         reviews={},
         assumed={},
+        revisions={},
     )
     lease.payment_days, days_text = random_payment_days(rng, lease)
     lines = [
@@ -61,6 +62,19 @@ def running_lease(rng):
         value, published = lease.figures[key]
         lease.figures[key] = (value, published + (rng.random() < 0.2) * DAY)
     lease.assumed = {index: random_rates(rng) for index in rng.sample(list(INDEXES), rng.choice([0, 1, 2, 2, 2, 2]))}
+    return lease
+
+
+def revised_lease(rng):
+    """A lease, which may be running, with later rows for many of its figures."""
+    lease = rng.choice([random_lease, running_lease])(rng)
+    for (index, month), (value, first) in lease.figures.items():
+        # A revision on a review's date, or the day after it, is the likeliest to go wrong.
+        days = {first + rng.randrange(1, rng.choice([30, 800])) * DAY for _ in range(rng.randrange(3))}
+        days |= {day + rng.randrange(2) * DAY for day in lease.reviews if (day - first).days < 400 and rng.random() < 0.3}
+        for day in sorted(day for day in days if day > first):
+            revised = rng.choice([value, f"{float(value) + rng.randrange(-9, 10) / 10:.1f}"])
+            lease.revisions.setdefault((index, month), {})[day] = revised
     return lease
 
 
@@ -160,10 +174,16 @@ def random_figures(rng, review_day):
     return figures
 
 
-def write_files(lease):
+def figure_rows(lease):
+    """Each publication, as its index, month, value and date."""
+    later = [(*key, value, day) for key, revisions in lease.revisions.items() for day, value in revisions.items()]
+    return [key + first for key, first in lease.figures.items()] + later
+
+
+def write_files(lease, rows):
     with open("lease", "w", newline="") as out:
         out.write(lease.text)
     with open("figures", "w") as out:
         out.write("index,month,value,published\n")
-        for (index, month), (value, published) in lease.figures.items():
-            out.write(f"{index},{month:%Y-%m},{value},{published}\n")
+        for index, month, value, published in rows:
+            out.write(f"{index},{month.year}-{month.month:02},{value},{published}\n")

@@ -12,7 +12,7 @@ from types import SimpleNamespace
 
 import working
 from formulas import Rejected
-from leases import MONTHS_IN, random_lease, random_rates, running_lease, write_files
+from leases import MONTHS_IN, figure_rows, random_lease, random_rates, revised_lease, running_lease, write_files
 from values import DAY, add_months, day_in, money_text, percent_text, rounded
 
 # How many times the model has met each case that it's meant to try.
@@ -43,20 +43,35 @@ class Review:
             seen["--assume is suggested"] += is_later
             hint = ", or forecast with --assume" if is_later else ""
             raise Rejected(f"{needs}, which isn't among the figures; add it, or stop earlier with --until{hint}", text)
-        value, published = self.figures[index, month]
+        _, published = self.figures[index, month]
         if published > self.review_date:
             seen["a figure is a day late"] += published == self.review_date + DAY
             raise Rejected(f"{needs}, which wasn't published until {published}", text)
         seen["published on the day"] += published == self.review_date
-        self.note_once("Figure", index, month, Fraction(value), published)
-        return Fraction(value)
+        value, published, replaced = self.as_revised(index, month)
+        seen["revised to the same value"] += value == replaced
+        seen["a long replaced value in a forecast"] += self.forecast and (replaced or 0) * 10**6 % 1 > 0
+        self.note_once("Figure", index, month, value, published, replaced)
+        return value
+
+    def as_revised(self, index, month):
+        """Lets each revision replace the one before, until the review. Gives the value, its date and the last replaced."""
+        (value, published), replaced = self.figures[index, month], None
+        for day, revised in sorted(self.lease.revisions.get((index, month), {}).items()):
+            seen["a revision is a day late"] += day == self.review_date + DAY
+            if day <= self.review_date:
+                seen["revised on the day"] += day == self.review_date
+                seen["revised again"] += replaced is not None
+                value, published, replaced = revised, day, Fraction(value)
+        return Fraction(value), published, replaced
 
     def estimate(self, index, month, text):
         latest, rates = self.lease.latest[index], self.lease.assumed[index]
-        base, published = self.figures[index, latest]
+        _, first_published = self.figures[index, latest]
+        base, published, _ = self.as_revised(index, latest)
 
         # Each month adds a twelfth of its year's change.
-        value, months = Fraction(base), 0
+        value, months = base, 0
         while add_months(latest, months) < month:
             if months % 12 == 0:
                 years_change = value * Fraction(rates[0]) / 100
@@ -64,14 +79,16 @@ class Review:
             value += years_change / 12
             months += 1
 
-        expected = add_months(published, months)
+        expected = add_months(first_published, months)
         if expected > self.review_date:
             seen["an estimate is a day late"] += expected == self.review_date + DAY
             raise Rejected(f"needs {index} for {month:%Y-%m}, which isn't expected until {expected}", text)
         seen["expected on the day"] += expected == self.review_date
         seen["past the last rate"] += months > 12 * len(self.lease.assumed[index]) > 12
+        seen["an estimate from a revision"] += published > first_published
+        seen["revised after an estimate is expected"] += published > expected
         self.forecast = True
-        self.note_once("Estimate", index, month, value, latest, Fraction(base), expected)
+        self.note_once("Estimate", index, month, value, latest, base, expected)
         return value
 
     def note_once(self, *note):
@@ -197,7 +214,7 @@ def check_rejection(lease, result, reason, place):
 
 
 def check(lease):
-    write_files(lease)
+    write_files(lease, figure_rows(lease))
     as_csv, as_text = run(lease, "--csv"), run(lease)
     try:
         reviews, payments = model(lease)
@@ -249,7 +266,23 @@ def check_firm_part(lease, report):
         assert firm_part(other.stdout) == firm_part(report), other
 
 
-def check_many(draw, seeds):
+def check_revised(lease):
+    """Also asks only the program. The rows' order never matters, and no revision alters an earlier review."""
+    check(lease)
+
+    def output(rows):
+        write_files(lease, rows)
+        result = run(lease)
+        return result.returncode, result.stdout, result.stderr
+
+    rng, rows = random.Random(lease.text), figure_rows(lease)
+    assert output(rows) == output(rng.sample(rows, len(rows)))
+
+    lease.until = rng.choice(list(lease.reviews))
+    assert output(rows) == output([row for row in rows if row[3] <= lease.until or lease.figures[row[:2]] == row[2:]])
+
+
+def check_many(draw, seeds, check=check):
     for seed in seeds:
         lease = draw(random.Random(seed))
         try:
@@ -276,4 +309,13 @@ assert seen["accepted"] >= 300, seen
 assert all(seen[case] >= 10 for case in [
     "--assume is suggested", "a figure is a day late", "an estimate is a day late", "expected on the day",
     "past the last rate", "a forecast with no estimate", "a warning in a forecast", "firm reviews before a forecast",
+]), seen
+
+seen.clear()
+check_many(revised_lease, range(2200, 2600), check_revised)
+assert seen["accepted"] >= 200, seen
+assert all(seen[case] >= 10 for case in [
+    "a figure is a day late", "a revision is a day late", "revised on the day", "revised again",
+    "revised to the same value", "a long replaced value in a forecast", "an estimate from a revision",
+    "revised after an estimate is expected", "firm reviews before a forecast",
 ]), seen

@@ -3,6 +3,7 @@ import calendar
 import math
 from datetime import date, timedelta
 from fractions import Fraction
+from functools import cache
 
 DAY = timedelta(days=1)
 MODES = {
@@ -18,6 +19,7 @@ def day_in(year, month, day):
     return date(year, month, min(day, calendar.monthrange(year, month)[1]))
 
 
+@cache
 def add_months(day, count):
     year, month = divmod(day.year * 12 + day.month - 1 + count, 12)
     return day_in(year, month + 1, day.day)

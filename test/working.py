@@ -55,8 +55,10 @@ def table(heading, payments):
 def note_line(note, forecast):
     number = partial(number_text, forecast=forecast)
     match note:
-        case "Figure", index, month, value, published:
+        case "Figure", index, month, value, published, replaced:
             detail = f"{index} for {month:%Y-%m} = {number(value)}, published {published}"
+            if replaced is not None:
+                detail += f", revised from {number(replaced)}"
         case "Estimate", index, month, value, latest, base, expected:
             detail = f"{index} for {month:%Y-%m} = {number(value)}, from {number(base)} for {latest:%Y-%m}, expected {expected}"
         case "Value", name, value:
