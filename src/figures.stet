@@ -53,6 +53,26 @@ pub spec fn Figures.listed(self, index: Text, month: YearMonth) -> List<Publicat
   @by_month.get((index, month))
 }
 
+// What had been published for the month by that day, oldest first.
+pub spec fn Figures.known_on(self, index: Text, month: YearMonth, day: Date) -> [Publication] {
+  // A revision is never known before the first publication.
+  claim if @listed(index, month)?.first() is some(first) and first.published <= day {
+    result.first() == first
+  } else {
+    result.is_empty()
+  }
+
+  history = @listed(index, month) else return []
+  history.filter(one => one.published <= day)
+}
+
+// Whether this is its month's newest publication by that day, with the value of the one before.
+pub spec fn Figures.is_current(self, figure: Figure, day: Date) -> Bool {
+  known = @known_on(figure.index, figure.month, day)
+  known.last() == Publication { value: figure.value, published: figure.published }
+    and known.get(known.size - 2)?.value == figure.revised_from
+}
+
 pub spec fn Figures.without_assumptions(self) -> Figures { Figures { ..self, assumptions: [] } }
 
 // Gives the month's newest publication by the review date. One on that date itself is in time.
@@ -72,13 +92,27 @@ pub fn Figures.for_review(self, index: Text, month: YearMonth, review_date: Date
   }
 
   claim if succeeds { result.published <= review_date }
+  claim if succeeds {
+    result.index == index and result.month == month and @is_current(result, review_date)
+  }
 
   history = @by_month.get((index, month)) else fail Unavailable.missing
   in_time = history.partition_point(one => one.published <= review_date)
+  proof known_ones_come_first(history, review_date, in_time)
   if in_time == 0 { fail Unavailable.too_late(history[0].published) }
   newest = history[in_time - 1]
   revised_from = history.get(in_time - 2)?.value
   Figure { index, month, value: newest.value, published: newest.published, revised_from }
+}
+
+proof fn known_ones_come_first(history: [Publication], day: Date, count: Int) {
+  require 0 <= count <= history.size
+  require every at, one in history { (one.published <= day) == (at < count) }
+  claim history.filter(one => one.published <= day) == history[..count]
+
+  if history.size > 0 {
+    known_ones_come_first(history[..history.size - 1], day, min(count, history.size - 1))
+  }
 }
 
 // Is none unless the index has an assumption, and the month is after its latest.

@@ -184,10 +184,8 @@ proof fn same_extreme(
   }
 }
 
-// What had been published for the month by the review's date, oldest first.
-pub spec fn Setting.known_history(self, index: Text, month: YearMonth) -> [Publication] {
-  history = @figures.listed(index, month) else return []
-  history.filter(one => one.published <= @occasion.date)
+spec fn Setting.known_history(self, index: Text, month: YearMonth) -> [Publication] {
+  @figures.known_on(index, month, @occasion.date)
 }
 
 // The index's latest month, unless it was first published after the review.
