@@ -34,6 +34,18 @@ pub spec fn has_no_late_figure(notes: [Note], review_date: Date) -> Bool {
   }
 }
 
+// Whether each figure in the working, and each that an estimate starts from, is the file's own as
+// it stood on the review's date.
+pub spec fn shows_current_figures(notes: [Note], figures: Figures, review_date: Date) -> Bool {
+  every note in notes {
+    match note {
+      :figure(figure) => figures.is_current(figure, review_date)
+      :estimate(estimate) => figures.is_current(estimate.latest, review_date)
+      :named(_, _, _, _) | :condition(_, _) => true
+    }
+  }
+}
+
 pub fn has_estimate(notes: [Note]) -> Bool { notes.any(note => note is :estimate(_)) }
 
 // Whether the first estimate is noted just when `value` can't be had without one. `firm` is what
@@ -54,6 +66,7 @@ pub type Evaluation {
   known: Map<Size, Value> = Map(),
 }
   claim has_no_late_figure(@notes, @occasion.date)
+  claim shows_current_figures(@notes, @figures, @occasion.date)
   claim every position, value in @known {
     position < @definitions.size and @setting().value(@definitions[position].formula.expr) == value
   }
@@ -184,6 +197,16 @@ fn Evaluation.figure(edit self, at: Size, index: Text, month: YearMonth) -> Frac
 
   spec meant = (old self).setting().figure(index, month)
   claim if succeeds { meant == result } else { meant is none }
+
+  // The working gets the very figure whose value the formula gets.
+  claim if succeeds and @figures.listed(index, month) is not none {
+    any note in @notes {
+      note is :figure(shown)
+        and shown.index == index
+        and shown.month == month
+        and shown.value == result
+    }
+  }
 
   // An estimate is noted just when the file has no figure.
   claim if succeeds {

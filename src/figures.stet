@@ -53,17 +53,21 @@ pub spec fn Figures.listed(self, index: Text, month: YearMonth) -> List<Publicat
   @by_month.get((index, month))
 }
 
+spec fn Figures.history(self, index: Text, month: YearMonth) -> [Publication] {
+  history = @listed(index, month) else return []
+  history
+}
+
 // What had been published for the month by that day, oldest first.
 pub spec fn Figures.known_on(self, index: Text, month: YearMonth, day: Date) -> [Publication] {
   // A revision is never known before the first publication.
-  claim if @listed(index, month)?.first() is some(first) and first.published <= day {
+  claim if @history(index, month).first() is some(first) and first.published <= day {
     result.first() == first
   } else {
     result.is_empty()
   }
 
-  history = @listed(index, month) else return []
-  history.filter(one => one.published <= day)
+  @history(index, month).filter(one => one.published <= day)
 }
 
 // Whether this is its month's newest publication by that day, with the value of the one before.
@@ -163,6 +167,21 @@ pub fn Figures.assume(edit self, take assumed: Assumption) {
 
 // Returns false if the month already has a publication on that day.
 fn Figures.add(edit self, figure: Figure) -> Bool {
+  claim result == not any one in (old self).history(figure.index, figure.month) {
+    one.published == figure.published
+  }
+
+  // No row is lost or altered, and none is made up.
+  claim every one: Publication {
+    @history(figure.index, figure.month).has(one)
+      == ((old self).history(figure.index, figure.month).has(one)
+        or (result and one == Publication { value: figure.value, published: figure.published }))
+  }
+
+  claim every other: (Text, YearMonth) {
+    other == (figure.index, figure.month) or @by_month.get(other) == (old @by_month).get(other)
+  }
+
   if @latest_month(figure.index) is not some(latest) or latest < figure.month {
     @latest_months[figure.index] = figure.month
   }
@@ -173,6 +192,18 @@ fn Figures.add(edit self, figure: Figure) -> Bool {
   if history.get(at) is some(next) and next.published == figure.published { return false }
   history.insert(at, Publication { value: figure.value, published: figure.published })
   true
+}
+
+// Two files with the same rows for a month give it the same history, whatever order they came in.
+pub proof fn row_order_makes_no_difference(a: [Publication], b: [Publication]) {
+  require is_oldest_first(a), is_oldest_first(b)
+  require every one in a { b.has(one) }, every one in b { a.has(one) }
+  claim a == b
+
+  if a.size > 0 and b.size > 0 {
+    prove a[a.size - 1] == b[b.size - 1]
+    row_order_makes_no_difference(a[..a.size - 1], b[..b.size - 1])
+  }
 }
 
 // Reads CSV with the columns index, month, value and published. Any others are ignored.

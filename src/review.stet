@@ -2,7 +2,9 @@
 import big
 import ./clause { Clause }
 import ./collar { Collar, Outcome }
-import ./evaluation { Evaluation, Note, Occasion, has_estimate, has_no_late_figure }
+import ./evaluation {
+  Evaluation, Note, Occasion, has_estimate, has_no_late_figure, shows_current_figures,
+}
 import ./expression { Definition, Formula, Value }
 import ./figures { Figures }
 import ./fraction { Fraction, at_most, whole }
@@ -108,6 +110,8 @@ pub fn hold(
       and result.rent.is_positive()
       and not is_runaway(result.rent)
   }
+
+  claim if succeeds { shows_current_figures(result.notes, figures, occasion.date) }
 
   // Its working has an estimate just when the file's figures alone wouldn't give this review.
   claim if succeeds {
