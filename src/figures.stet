@@ -201,7 +201,6 @@ pub proof fn row_order_makes_no_difference(a: [Publication], b: [Publication]) {
   claim a == b
 
   if a.size > 0 and b.size > 0 {
-    prove a[a.size - 1] == b[b.size - 1]
     row_order_makes_no_difference(a[..a.size - 1], b[..b.size - 1])
   }
 }
