@@ -121,6 +121,9 @@ is rejected, even though the figure is in your file. A review needs only the fig
 not those in a branch that isn't taken, in a name that isn't used, or after an `and` or an `or` whose
 answer is already known.
 
+If a figure has been revised, a review uses the newest publication on or before its date. It's rejected
+only if even the first came after that date.
+
 With `--assume`, a month after an index's latest is estimated, and the review is a forecast.
 [README.md](README.md#forecasts) has the rules.
 

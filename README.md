@@ -33,6 +33,16 @@ A rejected lease prints no schedule, only the reason:
 The exit code is 1 if the lease or the figures are rejected, 2 for a wrong command line or a file
 that can't be read, and 3 if the output couldn't be written.
 
+## Revised figures
+
+The figures file may have a row for each publication of a month, in any order. A review uses the
+newest that was published on or before its date, so a later revision never alters it. If that's a
+revision, its line in the working ends with the value that was published just before:
+
+    Figure    RPI for 2022-03 = 321.9, published 2022-04-27, revised from 321
+
+Two rows with the same index, month and publication date are refused, even if their values agree.
+
 ## Forecasts
 
 `--assume RPI=3%` gives an index's yearly change after its latest month in the figures file.
@@ -47,8 +57,9 @@ the months that remain get their twelfths of the next year's. So 200 at 6% is 21
       Figure    RPI for 2024-03 = 327, published 2024-04-17
       Estimate  RPI for 2025-03 = 340.08, from 327 for 2024-03, expected 2025-04-17
 
-An estimate is expected on the latest figure's publication date, moved on by as many months. If that's
-after the review date, the lease is rejected now, as it would be when the day came.
+An estimate starts from the latest month's value, as revised by the review date. It's expected on the
+date of that month's first publication, moved on by as many months. If that's after the review date,
+the lease is rejected now, as it would be when the day came.
 
 The first review that reaches an estimate is a forecast. So is every later review, and each payment
 for days from its date on. The rest are firm. Forecast payments have a table and a total of their own,
@@ -61,10 +72,13 @@ but its exact value is used.
 - **A carrying `change` that measures from a fixed base** can't be told from a right one, so it's
   accepted, and can charge one price rise more than once. Measure a `change` from `previous_month`,
   or use `new rent`. Likewise, `keep excess` is taken at its word, even on a rent that has caught up.
+- **A revision between two reviews** isn't made up for. If one review measures up to 321, and that's
+  then revised to 321.9, the next measures from 321.9, so neither charges for the 0.9.
 - **Huge numbers.** A review whose rounded rent has more than 100 digits before the point is rejected.
   Other computed numbers have no limit, so named values that keep squaring one another, for example,
   can still take all of the time or memory that there is. An exact estimate grows with each year and
-  each decimal of its rate, so a forecast over several thousand years can take minutes.
+  each decimal of its rate, so a forecast over several thousand years can take minutes. So can reading
+  several hundred thousand revisions of a single month, unless the oldest come first.
 
 ## What's proved, and what's only tested
 
@@ -76,12 +90,19 @@ Proved:
 - **Clauses.** Each review follows its own clause, starting from the rent, the excess and the date
   that the last one left. Its change, floor and cap are the values of that clause's formulas, as
   [src/meaning.stet](src/meaning.stet) defines them.
-- **Late figures.** A review that needs a figure published after its date is rejected. Changing or
-  removing such figures makes no difference to the value of any formula at that review, unless it
-  changes whether an assumed index's latest figure is one of them.
+- **Late figures.** A review that needs a figure first published after its date is rejected. Changing
+  or removing figures or revisions published after that date makes no difference to the value of any
+  formula at that review, unless it changes whether an assumed index's latest month was out by then.
+- **Revisions.** A formula gets its month's newest publication on or before the review's date. That's
+  the one that's noted for the working, with the value published just before it, if there was one.
+  Printing it is only tested.
+- **Rows.** Storing a row loses no other, and is refused just when its month has one of the same date.
+  The same rows give a month the same history in any order. That the whole output is then the same is
+  only tested.
 - **Estimates** are made only for an assumed index, and a month after all of its figures. Each is
-  exactly what the rule above gives from the latest figure, and is above zero if that is. A review that
-  needs one is rejected if it's expected, or that figure was published, after the review's date.
+  exactly what the rule above gives from the latest month's value on the review's date, and is above
+  zero if that is. A review that needs one is rejected if it's expected, or that month was first
+  published, after the review's date.
 - **Forecasts.** A review is firm exactly when it and all before it follow their clauses from the
   file's figures alone, so no assumed rate has any part in it. A payment is firm exactly when all its
   days come before the first forecast review. Showing them as firm or forecast is only tested.
@@ -122,7 +143,9 @@ Only tested:
 test/model.py compares the CSV, every line of the working and each rejection with a separate
 day-by-day model on 1,600 random leases. They have up to four clauses, random formulas and every way
 of giving payment days. It does the same for 600 more whose figures stop early, most with `--assume`,
-and checks that their firm part is the same at other rates, and with no assumption.
+and checks that their firm part is the same at other rates, and with no assumption. For 400 more with
+revisions, it also checks that shuffling the rows changes nothing, and that no revision alters an
+earlier review.
 test/long_lease.py runs a 999-year lease and forecasts it, which each take about a second.
 
 Checked as the program runs, which stops if one is ever false: that a fraction keeps its value when
