@@ -21,7 +21,7 @@ The first run prints [examples/shop.txt](examples/shop.txt). The example's figur
 
 - The figures are a CSV file with the columns `index`, `month`, `value` and `published`, as in
   `RPI,2022-03,321.0,2022-04-13`. Leave the file out if the lease uses no index.
-- `--until DATE` leaves out the reviews and payment periods that begin after that day. Use it for a
+- `--until DATE` leaves out the reviews and payments that begin after that day. Use it for a
   running lease, whose later figures don't exist yet.
 - `--assume RPI=3%` forecasts those later reviews instead, as described below.
 - `--csv` prints just the payments, for a spreadsheet.
@@ -73,7 +73,8 @@ but its exact value is used.
   accepted, and can charge one price rise more than once. Measure a `change` from `previous_month`,
   or use `new rent`. Likewise, `keep excess` is taken at its word, even on a rent that has caught up.
 - **A revision between two reviews** isn't made up for. If one review measures up to 321, and that's
-  then revised to 321.9, the next measures from 321.9, so neither charges for the 0.9.
+  then revised to 321.9, the next measures from 321.9, so neither charges for the 0.9. If it's
+  revised down to 320, both charge for the rise from 320 to 321.
 - **Huge numbers.** A review whose rounded rent has more than 100 digits before the point is rejected.
   Other computed numbers have no limit, so named values that keep squaring one another, for example,
   can still take all of the time or memory that there is. An exact estimate grows with each year and
@@ -91,24 +92,25 @@ Proved:
   that the last one left. Its change, floor and cap are the values of that clause's formulas, as
   [src/meaning.stet](src/meaning.stet) defines them.
 - **Late figures.** A review that needs a figure first published after its date is rejected. Changing
-  or removing figures or revisions published after that date makes no difference to the value of any
-  formula at that review, unless it changes whether an assumed index's latest month was out by then.
-- **Revisions.** A formula gets its month's newest publication on or before the review's date. That's
-  the one that's noted for the working, with the value published just before it, if there was one.
-  Printing it is only tested.
-- **Rows.** Storing a row loses no other, and is refused just when its month has one of the same date.
-  The same rows give a month the same history in any order. That the whole output is then the same is
-  only tested.
+  or removing anything published after that date makes no difference to the review's formulas. The one
+  exception is with `--assume`: if an index's latest month was first published after the review, that
+  review gets no estimates for the index, though it might without that month's rows.
+- **Revisions.** A formula gets its month's newest publication on or before the review's date. Each
+  figure that's recorded for the working is that publication, with any value that it replaced. That the
+  working lists every figure that was used is only tested.
+- **Rows.** No row of figures overwrites another. A row is refused as a duplicate exactly when an
+  earlier one has the same index, month and publication date. In any order, the same rows give a month
+  the same publications. That the whole output is then the same is only tested.
 - **Estimates** are made only for an assumed index, and a month after all of its figures. Each is
-  exactly what the rule above gives from the latest month's value on the review's date, and is above
-  zero if that is. A review that needs one is rejected if it's expected, or that month was first
-  published, after the review's date.
+  exactly what the rule in [Forecasts](#forecasts) gives from the latest month's value on the review's
+  date, and no assumed fall takes it to zero. A review is rejected if it needs an estimate that's
+  expected after its date.
 - **Forecasts.** A review is firm exactly when it and all before it follow their clauses from the
   file's figures alone, so no assumed rate has any part in it. A payment is firm exactly when all its
-  days come before the first forecast review. Showing them as firm or forecast is only tested.
+  days come before the first forecast review.
 - **Limits.** The percentage that's applied is never above the cap or below the floor.
 - **Warnings.** The amount for a warning is found exactly when the rounded rent is 0.01 or more past
-  the old rent changed by a limit, and is the exact difference. Printing it is only tested.
+  the old rent changed by a limit, and is the exact difference.
 - **Excess** is used only by a clause that carries it, and then as far as there's room under its cap.
   It leaves the balance only by being used or by `clear excess`. Added up over a lease, the percentages
   applied are never more than the clauses asked for after their floors. If every cap carries its excess
@@ -137,7 +139,9 @@ Only tested:
   That includes operator precedence, the kinds of value, the dates in a series of reviews, and which
   payment days a lease's words give.
 - Finding a date's month and moving a month, which the proofs leave to Stet's library.
-- All that's printed: the working, the payments' table and CSV, and each error's words and place.
+- That a review after `--until` can't get the lease rejected.
+- All that's printed: the working and its warnings, the payments' tables, totals and CSV, what's marked
+  as firm or forecast, and each error's words and place.
 - That a run finishes, and doesn't crash.
 
 test/model.py compares the CSV, every line of the working and each rejection with a separate
