@@ -74,3 +74,72 @@ an index of 100. In 1 to 5, the run succeeds with no warning.
    rent to 0.00.
 7. **Some mistakes run on with no message.** Thirty named values that each square the last were stopped
    after 15 s. 100,000 revisions of one month, newest first, take 21 s to read.
+
+## 2027-01-06, a second look, at 3d86066
+
+One minor bug, again about time. No rent or payment broke a written rule.
+
+Tried, where the first review didn't look:
+- 10,000 mutated leases with revisions and `--assume`, of which 5,706 ran. None crashed, and layout and
+  comments changed no schedule. The tables and their totals agreed with the CSV, `--until` kept just
+  the payments that had begun, and a lease that was rejected at a review ran until the day before it.
+- Percentages mixed with money, several clauses that meet, series from a month's end, huge lengths of
+  time, and a lease of 12,000 clauses.
+- Figures that were rebased or quarterly, or had stray quotes, lone CRs or a second byte-order mark.
+- The time to forecast other usual clauses: a fixed base, the greater of two indices, rounded figures
+  and a year's average.
+
+### Bug: a long forecast on a year's average takes over a minute, with no excess
+
+The lease, where each `…` stands for the same term with 4 to 12 months:
+
+    term 2025-05-01 to 3024-04-30
+    rent 10,000 per year
+    payable yearly in advance
+    round payments to 0.01 half up
+    review every year from 2026-05-01
+      let before = (RPI[previous_month - 2 months] + RPI[previous_month - 3 months] + …
+        + RPI[previous_month - 13 months]) / 12
+      let now = (RPI[review_month - 2 months] + RPI[review_month - 3 months] + …
+        + RPI[review_month - 13 months]) / 12
+      change growth(from before to now)
+      round rent to 0.01 half up
+    end
+
+The figures, to be run with a rate as a spreadsheet gives it, `--assume RPI=2.80373831775701%`:
+
+    index,month,value,published
+    RPI,2024-03,383.0,2024-04-17
+
+**The right answer** is 998 rises at that rate, to 9,658,037,425,564,745.16, within seconds. The ticket
+on forecasts (87d97cf) asks that of any 999-year lease with yearly reviews. README.md says that
+decimals make estimates grow, but warns of minutes only over several thousand years.
+
+**The program** gives that rent after 80 s, with or without `--csv`. It takes 15 s at 2.8037% and 4 s
+at 2.75%, so rounding the rate avoids the wait. Python's exact fractions need 33 s for the same sum.
+
+### The first review's bug needs only 99 years
+
+Give its lease a term to 2123-04-30, `review every month` and `cap 0.1%`, with the same figures and
+rates. The right last rent, 32,394.78, comes after 72 s. Without `carry excess forward`, it takes 0.1 s.
+
+### More for the owner to decide
+
+These too follow the written rules, and succeed with no warning. Each rent starts at 10,000.
+
+8. **A rebased index is taken for a revision.** RPI is 100 for 2021-03 and 110 for 2022-03. Before the
+   review, 2022-03 is republished as 55 on a new base, but the file has no such row for 2021-03. The
+   rent falls to 5,500, and not up to 11,000. The working says `revised from 110`, but `--csv` doesn't.
+   Before revisions were accepted, this file was refused. Should a large revision warn?
+9. **A catch-up written with `change` escapes the check on excess.** The index goes 100, 110, 110, 110.
+   The first and third reviews carry under a 4% cap. The second has
+   `change growth(from rent to start_rent * RPI[review_month - 2 months] / RPI[2021-03])`. The rents
+   are 10,400, 11,000 and 11,440. As a `new rent` it would be rejected until it said what becomes of
+   the excess. Adding `clear excess` gives 11,000, but nothing asks for it.
+10. **A rise can be charged again with no excess at all.** On those figures, a yearly `change` from a
+    fixed base gives 13,310, and README.md warns only of one that carries. And with README.md's
+    `change` and just `floor 0%`, an index of 100, 110, 100, 110 gives 12,100.
+11. **A forecast estimates months that an index never has.** With a quarterly index, a clause that
+    needs February is forecast, though it'll be rejected when the day comes.
+12. **Ditto marks can hide a revision.** If two rows in turn end with a bare `"` in an extra column,
+    CSV makes the second row part of the first one's cell. So 110 is used, and not its revision to 108.
