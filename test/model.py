@@ -24,6 +24,7 @@ class Review:
 
     def __init__(self, lease, day, earlier):
         self.lease, self.figures, self.clause = lease, lease.figures, lease.reviews[day]
+        self.earlier = list(earlier)
         self.forecast = any(review.forecast for review in earlier)
         self.review_number, self.review_date = Fraction(len(earlier) + 1), day
         self.start_date, self.start_rent = lease.start, Fraction(lease.rent)
@@ -110,6 +111,22 @@ class Review:
         self.notes.append(("Condition", formula, holds))
         return holds
 
+    def figure_lines(self):
+        return {(note[1], note[2]): note[3] for note in self.notes if note[0] == "Figure"}
+
+    def find_changed_figures(self):
+        """Looks back through every review for each figure's line. Gives both values and the earlier date."""
+        for key, value in self.figure_lines().items():
+            uses = [(review.figure_lines()[key], review.review_date)
+                    for review in self.earlier if key in review.figure_lines()]
+            if uses and uses[-1][0] != value:
+                seen["changed since a review before the last"] += uses[-1][1] < self.previous_date
+                seen["changed after several uses"] += len(uses) > 1
+                seen["a long changed value in a forecast"] += self.forecast and uses[-1][0] * 10**6 % 1 > 0
+                yield *key, value, *uses[-1]
+            elif uses:
+                seen["changed only before its last use"] += uses[0][0] != value
+
     def hold(self):
         clause = self.clause
         self.asked = clause.formula.value(self)
@@ -148,6 +165,10 @@ class Review:
         seen.update(self.warnings.keys())
         seen["past a limit by less than 0.01"] += any(0 < gap < Fraction("0.01") for gap in gaps.values())
         seen["past a limit that wasn't needed"] += bool(self.warnings) and self.applied not in [self.floor, self.cap]
+
+        self.changed_figures = list(self.find_changed_figures())
+        seen["several changed figures"] += len(self.changed_figures) > 1
+        seen["both kinds of warning"] += bool(self.changed_figures and self.warnings)
 
         seen[clause.basis] += 1
         seen["a forecast with no estimate"] += self.forecast and all(note[0] != "Estimate" for note in self.notes)
@@ -225,7 +246,7 @@ def check(lease):
         return
 
     seen["accepted"] += 1
-    assert (as_csv.returncode, as_csv.stderr) == (0, ""), as_csv
+    assert (as_csv.returncode, as_csv.stderr) == (0, working.csv_warnings(reviews)), as_csv
     cells = [line.split(",") for line in as_csv.stdout.splitlines()[1:]]
     rows = [row[:3] + [Fraction(cell) for cell in row[3:7]] + row[7:] for row in cells]
     expected = [[f"{p.due}", f"{p.first}", f"{p.last}", p.days, p.period_days, p.rent, p.amount] for p in payments]
@@ -318,4 +339,6 @@ assert all(seen[case] >= 10 for case in [
     "a figure is a day late", "a revision is a day late", "revised on the day", "revised again",
     "revised to the same value", "a long replaced value in a forecast", "an estimate from a revision",
     "revised after an estimate is expected", "firm reviews before a forecast",
+    "changed since a review before the last", "changed after several uses", "changed only before its last use",
+    "a long changed value in a forecast", "several changed figures", "both kinds of warning",
 ]), seen

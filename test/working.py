@@ -104,3 +104,18 @@ def steps(review, unit):
     yield ["New rent", f"{money(review.new_rent)} per {unit}, rounded to %s %s" % clause.rounding]
     for where, gap in review.warnings.items():
         yield ["Warning", f"rounding takes the rent {money(gap)} {where}"]
+    for warning in figure_warnings(review):
+        yield ["Warning", warning]
+
+
+def figure_warnings(review):
+    number = partial(number_text, forecast=review.forecast)
+    for index, month, value, used, day in review.changed_figures:
+        yield f"{index} for {month:%Y-%m} is now {number(value)}, but the review on {day} used {number(used)}"
+
+
+def csv_warnings(reviews):
+    """All that a run with --csv should write to standard error."""
+    return "".join(
+        f"rent-review: warning for the review on {review.review_date}: {warning}\n"
+        for review in reviews for warning in figure_warnings(review))
