@@ -62,7 +62,7 @@ may have only one of `carry excess forward`, `keep excess` and `clear excess`.
 
 Rounding comes last, so it can take the rent past the floor or the cap by less than one step. If
 the rent is then 0.01 or more below the old rent changed by the floor, or above the old rent changed
-by the cap, that review's working ends with a line such as this. `--csv` doesn't show it.
+by the cap, that review's working has a line such as this after its new rent. `--csv` doesn't show it.
 
     Warning   rounding takes the rent 40.00 below its floor
 
@@ -122,7 +122,8 @@ not those in a branch that isn't taken, in a name that isn't used, or after an `
 answer is already known.
 
 If a figure has been revised, a review uses the newest publication on or before its date. It's rejected
-only if even the first came after that date.
+only if even the first came after that date. Its working warns if the value has changed since the last
+review that used it.
 
 With `--assume`, a month after an index's latest is estimated, and the review is a forecast.
 [README.md](README.md#forecasts) has the rules.

@@ -1,11 +1,9 @@
 # Notes
 
 ## Open questions about the spec
-**What should a review do with a revision that's published after its date?** The ticket on revisions
-says to use the newest publication, but rule 1 forbids using that one. So a review, or an estimate for
-it, uses the newest that was published on or before its date, and its working doesn't mention later
-ones. The other way to keep rule 1 is to reject the lease, but then a new download could stop a rent
-that has already been billed from being shown, until rows were deleted by hand.
+**Should an estimate warn when the figure that it starts from has changed?** The ticket gives the
+warning for `Figure` lines, but its summary says any figure that a review "used". Only `Figure` lines
+count, at both reviews, so an estimate neither gets a warning nor stands as the last use.
 
 ## Rules that must always hold
 1. No rent depends on a figure, or a revision, published after its review date. A clause that needs a
@@ -16,8 +14,8 @@ that has already been billed from being shown, until rows were deleted by hand.
    review unless that clause says `keep excess` or the excess arose later.
 4. Money is exact. Nothing is rounded except where, and how, the lease says.
 5. Every day of the term is charged exactly once, at the rent in force on that day.
-6. The working shows the numbers that really produced each rent. It warns exactly when rounding takes
-   a rent 0.01 or more past a limit.
+6. The working shows the numbers that really produced each rent. It warns of rounding exactly when
+   that takes a rent 0.01 or more past a limit.
 7. A lease or a figures file with a mistake gives an error that says where, and no schedule.
 8. Nothing that depends on an estimate is shown as firm. The firm reviews and payments are the same
    whatever rates are assumed.
@@ -28,6 +26,8 @@ that has already been billed from being shown, until rows were deleted by hand.
 12. The working shows the publication that each rent really came from.
 13. A figures file with no revisions gives the schedule and the exit code that it gave before
     revisions were accepted.
+14. A review warns of a figure exactly when its value has changed since the last review that used it.
+    The warning never alters a rent or the exit code.
 
 ## Other rules that a user would notice
 LANGUAGE.md gives the language's rules. Besides those:
@@ -51,6 +51,10 @@ LANGUAGE.md gives the language's rules. Besides those:
 - Two rows with the same index, month and publication date are refused, even if their values agree.
   The message gives the second row's line, the index, the month and that date.
 - A revision's line in the working ends with the value published just before it, even if that's equal.
+- A changed figure is found by its exact value, so a forecast's warning can show two values that look
+  the same when they're cut short.
+- With `--csv`, the warnings about changed figures are written before the payments. A rejected lease
+  gives none.
 - An estimate's expected date is counted from the first publication of its index's latest month. Its
   value starts from that month's newest publication by the review date.
 - An index's name must match the figures file exactly. The file's columns may be in any order, and

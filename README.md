@@ -43,6 +43,19 @@ revision, its line in the working ends with the value that was published just be
 
 Two rows with the same index, month and publication date are refused, even if their values agree.
 
+### A figure that changes between reviews
+
+If one review measures up to 110, and that's then revised to 108, the next measures from 108. So both
+charge for the rise from 108 to 110. If it's revised to 112, neither charges for the rise from 110.
+Only the lease can settle that, so the rent stands, and the later review's working ends with a warning:
+
+    Warning   RPI for 2022-03 is now 108, but the review on 2022-05-01 used 110
+
+There's one for each `Figure` line whose value differs from that at the last review with a `Figure`
+line for the same index and month. With `--csv` they go to standard error, and the exit code is still 0:
+
+    rent-review: warning for the review on 2023-05-01: RPI for 2022-03 is now 108, but the review on 2022-05-01 used 110
+
 ## Forecasts
 
 `--assume RPI=3%` gives an index's yearly change after its latest month in the figures file.
@@ -72,9 +85,8 @@ but its exact value is used.
 - **A carrying `change` that measures from a fixed base** can't be told from a right one, so it's
   accepted, and can charge one price rise more than once. Measure a `change` from `previous_month`,
   or use `new rent`. Likewise, `keep excess` is taken at its word, even on a rent that has caught up.
-- **A revision between two reviews** isn't made up for. If one review measures up to 321, and that's
-  then revised to 321.9, the next measures from 321.9, so neither charges for the 0.9. If it's
-  revised down to 320, both charge for the rise from 320 to 321.
+- **A revision between two reviews** is warned of, but isn't made up for. There's no warning if no
+  later review has a `Figure` line for that month.
 - **Huge numbers.** A review whose rounded rent has more than 100 digits before the point is rejected.
   Other computed numbers have no limit, so named values that keep squaring one another, for example,
   can still take all of the time or memory that there is. An exact estimate grows with each year and
@@ -109,7 +121,9 @@ Proved:
   file's figures alone, so no assumed rate has any part in it. A payment is firm exactly when all its
   days come before the first forecast review.
 - **Limits.** The percentage that's applied is never above the cap or below the floor.
-- **Warnings.** The amount for a warning is found exactly when the rounded rent is 0.01 or more past
+- **Changed figures.** A figure in a review's working is picked for a warning exactly when its value
+  differs from that in the last earlier working to list it.
+- **Rounding warnings.** The amount for a warning is found exactly when the rounded rent is 0.01 or more past
   the old rent changed by a limit, and is the exact difference.
 - **Excess** is used only by a clause that carries it, and then as far as there's room under its cap.
   It leaves the balance only by being used or by `clear excess`. Added up over a lease, the percentages
@@ -144,7 +158,7 @@ Only tested:
   as firm or forecast, and each error's words and place.
 - That a run finishes, and doesn't crash.
 
-test/model.py compares the CSV, every line of the working and each rejection with a separate
+test/model.py compares the CSV, every warning and line of the working, and each rejection with a separate
 day-by-day model on 1,600 random leases. They have up to four clauses, random formulas and every way
 of giving payment days. It does the same for 600 more whose figures stop early, most with `--assume`,
 and checks that their firm part is the same at other rates, and with no assumption. For 400 more with

@@ -46,6 +46,7 @@ fn interpret(source: Str, supplied: Figures, options: Options) -> Text {
 
   built = schedule.build(parsed, supplied, options.until)
   if options.csv {
+    for warning in report.figure_warnings(built) { Log.line(message_line(warning)) }
     report.payments_csv(built, has_status: not supplied.assumptions.is_empty())
   } else {
     report.text(parsed, supplied, built)
@@ -78,9 +79,9 @@ fn run(options: Options) {
   }
 }
 
-fn report_error(exit_code: u8, message: Str) -> u8 {
-  io.report(exit_code, "rent-review: {system.unquoted_line(message)}")
-}
+fn message_line(message: Str) -> LogLine { "rent-review: {system.unquoted_line(message)}" }
+
+fn report_error(exit_code: u8, message: Str) -> u8 { io.report(exit_code, message_line(message)) }
 
 fn main() -> u8 {
   // Apart from the help, all that goes to standard output comes from `run`.

@@ -788,6 +788,7 @@ test "a revision is used only by the reviews on or after its date" with scenario
       "  Figure    RPI for 2024-03 = 310, published 2024-05-02, revised from 309",
       "  Estimate  RPI for 2025-03 = 316.2, from 310 for 2024-03, expected 2025-04-17",
       "  New rent  50,429.00 per year, rounded to 1 half up",
+      "  Warning   RPI for 2024-03 is now 310, but the review on 2024-05-01 used 309",
       "  Estimate  RPI for 2025-03 = 326.4, from 320 for 2024-03, expected 2025-04-17",
       "  Estimate  RPI for 2026-03 = 332.928, from 320 for 2024-03, expected 2026-04-17",
       "  New rent  51,438.00 per year, rounded to 1 half up",
@@ -923,4 +924,35 @@ test "a changed figure is warned of once, and after the rounding" with scenarios
     """
 
   expect_run(source, figures_csv, "", CommandResult { stdout })
+}
+
+test "an estimate's starting figure isn't warned of, and doesn't count as a use" with scenarios {
+  source = opening_until(2025) + """
+    review on 2022-01-01, 2025-01-01 new rent 100 * RPI[2020-11] round rent to 1 up end
+    review on 2023-01-01, 2024-01-01 new rent 100 * RPI[2021-11] round rent to 1 up end
+    """
+
+  figures_csv = """
+    index,month,value,published
+    RPI,2020-11,100.0000001,2020-12-16
+    RPI,2020-11,101,2022-06-01
+    RPI,2020-11,100.0000002,2023-06-01
+    """
+
+  with_lease(source, () => {
+    write_file("f.csv", figures_csv)
+    expect run_command("a.lease f.csv --assume RPI=2% --csv").stderr
+      == "rent-review: warning for the review on 2025-01-01: RPI for 2020-11 is now 100.000000…, but the review on 2022-01-01 used 100.000000…\n"
+  })
+}
+
+test "a rejected lease gives its reason, and no warning" with scenarios {
+  expect_run(
+    yearly_until(2025),
+    revised_between_reviews,
+    "--csv",
+    rejection(
+      "a.lease:6:56: the review on 2024-05-01 needs RPI for 2024-03, which isn't among the figures; add it, or stop earlier with --until, or forecast with --assume"
+    ),
+  )
 }

@@ -10,6 +10,7 @@ import ./fraction { Fraction, Length, whole }
 import ./lease { Lease }
 import ./overshoot
 import ./payments { Payment, Terms }
+import ./restatement { Restatement }
 import ./review { Review }
 import ./schedule { Schedule }
 
@@ -31,14 +32,19 @@ pub fn text(lease: Lease, figures: Figures, schedule: Schedule) -> Text {
     out.add("Assumed: {assumed.index} changes after {latest} by {rates} a year\n")
   }
 
+  restatements = restatement.find_all(schedule.reviews)
   for at, held in schedule.reviews {
     clause = lease.clauses[lease.reviews[at].clause]
     title = if clause.title is some(name) { " ({name})" } else { "" }
-    is_forecast = schedule.is_forecast(held.occasion.date)
-    status = if is_forecast { ", forecast" } else { "" }
-    length: Length = if is_forecast { :brief } else { :full }
+    status = if schedule.is_forecast(held.occasion.date) { ", forecast" } else { "" }
+    length = length_for(held, schedule)
+    var steps = working(clause, held, terms, length)
+    for changed in restatements[at] {
+      steps.push(step("Warning", restatement_text(changed, length)))
+    }
+
     out.add("\nReview {held.occasion.number} on {held.occasion.date}{title}{status}\n")
-    out.add(unicode.format_table(working(clause, held, terms, length), []))
+    out.add(unicode.format_table(steps, []))
   }
 
   firm_count = schedule.payments.count(payment => not schedule.is_forecast(payment.days.start))
@@ -50,6 +56,24 @@ pub fn text(lease: Lease, figures: Figures, schedule: Schedule) -> Text {
   }
 
   out
+}
+
+// The working's warnings about changed figures, for a run that doesn't print the working.
+pub fn figure_warnings(schedule: Schedule) -> List<Text> {
+  var warnings = List<Text>()
+  for at, restatements in restatement.find_all(schedule.reviews) {
+    held = schedule.reviews[at]
+    for changed in restatements {
+      detail = restatement_text(changed, length_for(held, schedule))
+      warnings.push("warning for the review on {held.occasion.date}: {detail}")
+    }
+  }
+
+  warnings
+}
+
+fn length_for(held: Review, schedule: Schedule) -> Length {
+  if schedule.is_forecast(held.occasion.date) { :brief } else { :full }
 }
 
 fn step(label: Str, detail: Str) -> List<Text> { ["  {label}", Text(detail)] }
@@ -112,6 +136,11 @@ fn working(clause: Clause, held: Review, terms: Terms, length: Length) -> List<L
 
 fn warning(gap: Fraction, side: Str, length: Length) -> List<Text> {
   step("Warning", "rounding takes the rent {gap.money_text(length)} {side}")
+}
+
+fn restatement_text(changed: Restatement, length: Length) -> Text {
+  Restatement { figure, last_use } = changed
+  "{figure.index} for {figure.month} is now {figure.value.text(length: length)}, but the review on {last_use.date} used {last_use.value.text(length: length)}"
 }
 
 fn note_step(note: Note, length: Length) -> List<Text> {

@@ -73,7 +73,8 @@ def revised_lease(rng):
         days = {first + rng.randrange(1, rng.choice([30, 800])) * DAY for _ in range(rng.randrange(3))}
         days |= {day + rng.randrange(2) * DAY for day in lease.reviews if (day - first).days < 400 and rng.random() < 0.3}
         for day in sorted(day for day in days if day > first):
-            revised = rng.choice([value, f"{float(value) + rng.randrange(-9, 10) / 10:.1f}"])
+            extra_decimals = rng.choice(["", "", "0000001"])
+            revised = rng.choice([value, f"{float(value) + rng.randrange(-9, 10) / 10:.1f}{extra_decimals}"])
             lease.revisions.setdefault((index, month), {})[day] = revised
     return lease
 
