@@ -1,12 +1,15 @@
 #!/usr/bin/env python3
 """Compares $PROGRAM with a slow, plain model on random leases. The model walks the term by days."""
+import multiprocessing
 import os
 import random
 import re
 import subprocess
+import tempfile
 from collections import Counter
 from datetime import date
 from fractions import Fraction
+from functools import partial
 from itertools import groupby, zip_longest
 from types import SimpleNamespace
 
@@ -303,14 +306,26 @@ def check_revised(lease):
     assert output(rows) == output([row for row in rows if row[3] <= lease.until or lease.figures[row[:2]] == row[2:]])
 
 
+def use_own_folder():
+    os.chdir(tempfile.mkdtemp(dir="."))
+
+
+def check_seed(draw, check, seed):
+    """Returns the cases that this lease met."""
+    seen.clear()
+    lease = draw(random.Random(seed))
+    try:
+        check(lease)
+    except Exception as error:
+        raise AssertionError(f"seed {seed}, until {lease.until}, assuming {lease.assumed}:\n{lease.text}") from error
+    return seen
+
+
 def check_many(draw, seeds, check=check):
-    for seed in seeds:
-        lease = draw(random.Random(seed))
-        try:
-            check(lease)
-        except Exception:
-            print(f"seed {seed}, until {lease.until}, assuming {lease.assumed}:\n{lease.text}")
-            raise
+    """Shares the seeds among the cores, and leaves their counts in `seen`."""
+    with multiprocessing.get_context("fork").Pool(initializer=use_own_folder) as pool:
+        for cases in pool.imap(partial(check_seed, draw, check), seeds):
+            seen.update(cases)
 
 
 check_many(random_lease, range(1600))
