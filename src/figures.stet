@@ -20,6 +20,15 @@ pub data Figure {
 // Stands for a figure that's yet to come. It's made from `latest`, its index's last in the file.
 pub data Estimate { month: YearMonth, value: Fraction, expected: Date, latest: Figure }
 
+// A revision that's so large that it's taken to put its whole index on a new base from that day.
+pub data Rebasing {
+  index: Text,
+  month: YearMonth,
+  published: Date,
+  value: Fraction,
+  replaced: Fraction,
+}
+
 pub type Figures {
   by_month: Map<(Text, YearMonth), List<Publication>>,
   latest_months: Map<Text, YearMonth> = Map(),
@@ -75,6 +84,20 @@ pub spec fn Figures.is_current(self, figure: Figure, day: Date) -> Bool {
   known = @known_on(figure.index, figure.month, day)
   known.last() == Publication { value: figure.value, published: figure.published }
     and known.get(known.size - 2)?.value == figure.revised_from
+}
+
+pub spec fn Figures.has_rebasing(self, rebasing: Rebasing) -> Bool {
+  is_rebased_by(@history(rebasing.index, rebasing.month), rebasing)
+}
+
+// Whether it's one of these revisions, and more than 5% above or below the value before.
+spec fn is_rebased_by(history: [Publication], rebasing: Rebasing) -> Bool {
+  Rebasing { published, value, replaced, .. } = rebasing
+  now = value.top() * replaced.bottom()
+  before = replaced.top() * value.bottom()
+  (100 * now > 105 * before or 100 * now < 95 * before) and any at in 1..history.size {
+    history[at] == Publication { value, published } and history[at - 1].value == replaced
+  }
 }
 
 pub spec fn Figures.without_assumptions(self) -> Figures { Figures { ..self, assumptions: [] } }

@@ -9,6 +9,7 @@ import ./expression { Definition, Formula, Value }
 import ./figures { Figures }
 import ./fraction { Fraction, at_most, whole }
 import ./meaning { Setting }
+import ./rebasing { keeps_to_one_base }
 import ./rounding { Rounding }
 
 // Stops a mistaken clause that keeps multiplying the rent by itself.
@@ -112,6 +113,7 @@ pub fn hold(
   }
 
   claim if succeeds { shows_current_figures(result.notes, figures, occasion.date) }
+  claim if succeeds { keeps_to_one_base(result.notes, figures) }
 
   // Its working has an estimate just when the file's figures alone wouldn't give this review.
   claim if succeeds {

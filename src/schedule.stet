@@ -8,6 +8,7 @@ import ./fraction { Fraction, whole }
 import ./lease { Lease }
 import ./particulars { Particulars }
 import ./payments { Payment, Stretch, covers }
+import ./rebasing { keeps_to_one_base }
 import ./review { Review }
 
 // `reviews` are in the same order as the lease's. `end` is the day after the last that's billed.
@@ -32,6 +33,8 @@ pub fn build(lease: Lease, figures: Figures, until: Date? = none) -> Schedule {
   claim if succeeds {
     follow_the_lease(result.reviews, lease, figures) and use_no_late_figure(result.reviews)
   }
+
+  claim if succeeds { mix_no_bases(result.reviews, figures) }
 
   // Over the lease, the tenant is never charged more points of increase than the clauses asked for.
   // Where every cap carries its excess and none is cleared, each point that the landlord didn't get
@@ -205,6 +208,10 @@ spec fn use_no_late_figure(reviews: [Review]) -> Bool {
   every held in reviews { has_no_late_figure(held.notes, held.occasion.date) }
 }
 
+spec fn mix_no_bases(reviews: [Review], figures: Figures) -> Bool {
+  every held in reviews { keeps_to_one_base(held.notes, figures) }
+}
+
 // Whether no earlier excess is charged after a clause that ends it. The reviews that follow add up
 // as if the lease began there.
 spec fn use_no_ended_excess(reviews: [Review], lease: Lease) -> Bool {
@@ -239,6 +246,7 @@ fn hold_reviews(lease: Lease, count: Size, figures: Figures) -> List<Review> {
   }
 
   claim if succeeds { note_their_estimates(result, lease, figures) }
+  claim if succeeds { mix_no_bases(result, figures) }
 
   start = lease.particulars
   var reviews = List<Review>()

@@ -1,6 +1,7 @@
 """Draws a random lease and its figures. It keeps what they mean, beside their text."""
 import calendar
 from datetime import date
+from decimal import Decimal
 from types import SimpleNamespace
 
 from formulas import INDEXES, Drawer, literal
@@ -76,6 +77,20 @@ def revised_lease(rng):
             extra_decimals = rng.choice(["", "", "0000001"])
             revised = rng.choice([value, f"{float(value) + rng.randrange(-9, 10) / 10:.1f}{extra_decimals}"])
             lease.revisions.setdefault((index, month), {})[day] = revised
+    return lease
+
+
+def rebased_lease(rng):
+    """A lease, which may be running, with a few days on which some or all of the figures are scaled."""
+    lease = rng.choice([random_lease, running_lease])(rng)
+    days = {rng.choice(list(lease.reviews)) + rng.choice([-200, -20, -1, 0, 0, 1]) * DAY for _ in range(3)}
+    for day in sorted(days):
+        factors = {index: Decimal(rng.choice(["0.5", "0.9499", "0.95", "1", "1.05", "1.0501", "2"])) for index in INDEXES}
+        share = rng.choice([0.03, 0.5, 1])
+        for (index, month), (value, first) in lease.figures.items():
+            if first < day and rng.random() < share:
+                revisions = lease.revisions.setdefault((index, month), {})
+                revisions[day] = str(Decimal([value, *revisions.values()][-1]) * factors[index])
     return lease
 
 

@@ -15,8 +15,9 @@ from types import SimpleNamespace
 
 import working
 from formulas import Rejected
-from leases import MONTHS_IN, figure_rows, random_lease, random_rates, revised_lease, running_lease, write_files
-from values import DAY, add_months, day_in, money_text, percent_text, rounded
+from leases import (
+    MONTHS_IN, figure_rows, random_lease, random_rates, rebased_lease, revised_lease, running_lease, write_files)
+from values import DAY, add_months, day_in, money_text, number_text, percent_text, rounded
 
 # How many times the model has met each case that it's meant to try.
 seen = Counter()
@@ -36,7 +37,7 @@ class Review:
         self.brought = earlier[-1].carried if earlier else Fraction(0)
         self.review_month, self.previous_month, self.start_month = (
             each.replace(day=1) for each in [day, self.previous_date, lease.start])
-        self.notes = []
+        self.notes, self.sources = [], []
 
     def figure(self, index, month, text):
         needs = f"needs {index} for {month:%Y-%m}"
@@ -55,6 +56,7 @@ class Review:
         value, published, replaced = self.as_revised(index, month)
         seen["revised to the same value"] += value == replaced
         seen["a long replaced value in a forecast"] += self.forecast and (replaced or 0) * 10**6 % 1 > 0
+        self.sources.append((index, published))
         self.note_once("Figure", index, month, value, published, replaced)
         return value
 
@@ -92,6 +94,7 @@ class Review:
         seen["an estimate from a revision"] += published > first_published
         seen["revised after an estimate is expected"] += published > expected
         self.forecast = True
+        self.sources.append((index, published))
         self.note_once("Estimate", index, month, value, latest, base, expected)
         return value
 
@@ -114,6 +117,29 @@ class Review:
         self.notes.append(("Condition", formula, holds))
         return holds
 
+    def check_bases(self):
+        """Tries every rebasing in the file, even those after the review, against every figure that was reached."""
+        mixed = []
+        for day, month, index, replaced, value in self.lease.rebasings:
+            sides = {published >= day for each, published in self.sources if each == index}
+            seen["all on the new base"] += sides == {True}
+            seen["rebased the day after a review"] += bool(sides) and day == self.review_date + DAY
+            if len(sides) == 2:
+                mixed.append((day, month, index, replaced, value))
+        if not mixed:
+            return
+
+        day, month, index, replaced, value = min(mixed)
+        seen["bases are mixed"] += 1
+        seen["mixed on the day"] += day == self.review_date
+        seen["mixed in a forecast"] += any(note[0] == "Estimate" for note in self.notes)
+        seen["mixed across several days"] += any(other[0] != day for other in mixed)
+        seen["mixed across several months"] += any(other[0] == day and other[1] != month for other in mixed)
+        raise Rejected(
+            f"uses figures from before and after {index} was rebased on {day}, when its value for {month:%Y-%m} "
+            f"was revised from {number_text(replaced)} to {number_text(value)}; "
+            "add the older figures on the new base, with that publication date", self.clause.opening)
+
     def figure_lines(self):
         return {(note[1], note[2]): note[3] for note in self.notes if note[0] == "Figure"}
 
@@ -135,6 +161,7 @@ class Review:
         self.asked = clause.formula.value(self)
         self.change = self.asked if clause.basis == "change" else self.asked / self.rent - 1
         self.floor, self.cap = (limit and limit.value(self) for limit in [clause.floor, clause.cap])
+        self.check_bases()
         if clause.basis == "new rent" and self.brought > 0 and not clause.excess:
             seen["a new rent leaves excess unsettled"] += 1
             raise Rejected(
@@ -181,8 +208,20 @@ class Review:
         seen[f"{clause.basis} with {clause.excess}"] += self.brought > 0
 
 
+def rebasings(lease):
+    for (index, month), revisions in lease.revisions.items():
+        replaced = Fraction(lease.figures[index, month][0])
+        for day in sorted(revisions):
+            value = Fraction(revisions[day])
+            seen["revised by exactly 5%"] += abs(value / replaced - 1) == Fraction("0.05")
+            if abs(value / replaced - 1) > Fraction("0.05"):
+                yield day, month, index, replaced, value
+            replaced = value
+
+
 def model(lease):
     """Returns the reviews and the payments, or raises Rejected."""
+    lease.rebasings = list(rebasings(lease))
     boundaries = {day_in(year, *day) for year in range(2017, 2031) for day in lease.payment_days.items()}
     rent, day, reviews, charges = Fraction(lease.rent), lease.start, [], []
     while day <= lease.last:
@@ -356,4 +395,12 @@ assert all(seen[case] >= 10 for case in [
     "revised after an estimate is expected", "firm reviews before a forecast",
     "changed since a review before the last", "changed after several uses", "changed only before its last use",
     "a long changed value in a forecast", "several changed figures", "both kinds of warning",
+]), seen
+
+seen.clear()
+check_many(rebased_lease, range(2600, 3400), check_revised)
+assert seen["accepted"] >= 300 and seen["bases are mixed"] >= 100, seen
+assert all(seen[case] >= 10 for case in [
+    "all on the new base", "rebased the day after a review", "revised by exactly 5%", "mixed on the day",
+    "mixed in a forecast", "mixed across several days", "mixed across several months",
 ]), seen
