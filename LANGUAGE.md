@@ -123,7 +123,8 @@ answer is already known.
 
 If a figure has been revised, a review uses the newest publication on or before its date. It's rejected
 only if even the first came after that date. Its working warns if the value has changed since the last
-review that used it.
+review that used it. A review that uses figures from both before and after its index was
+[rebased](README.md#a-rebased-index) is rejected.
 
 With `--assume`, a month after an index's latest is estimated, and the review is a forecast.
 [README.md](README.md#forecasts) has the rules.

@@ -28,6 +28,8 @@ count, at both reviews, so an estimate neither gets a warning nor stands as the 
     revisions were accepted.
 14. A review warns of a figure exactly when its value has changed since the last review that used it.
     The warning never alters a rent or the exit code.
+15. No review mixes figures from both sides of a rebasing, and nothing published after its date gets
+    it a warning, or a rejection for rebasing.
 
 ## Other rules that a user would notice
 LANGUAGE.md gives the language's rules. Besides those:
@@ -78,3 +80,5 @@ LANGUAGE.md gives the language's rules. Besides those:
   as in `min(rent,rent+50,950)`. With the spaces there, `50,950` is always one number.
 - Only the first mistake is reported. A review's formulas are worked out before it's rejected for
   saying nothing about its excess, so a late figure is always named.
+- Mixed bases are reported after a formula that has no value, and before any other fault of that review.
+  The message points to the clause. If two indexes tie on date and month, it names the first by name.

@@ -56,6 +56,23 @@ line for the same index and month. With `--csv` they go to standard error, and t
 
     rent-review: warning for the review on 2023-05-01: RPI for 2022-03 is now 108, but the review on 2022-05-01 used 110
 
+### A rebased index
+
+A revision that's more than 5% above or below the value that it replaced is taken to rebase its whole
+index on its publication date. A review is rejected if it uses one figure of that index that was
+published before that date, and another that was published on or after it. An estimate counts as the
+publication that it starts from. If several rebasings qualify, the message names the earliest
+published, and then the earliest month.
+
+To get past the rejection:
+- **If the index was rebased,** add a row for each older month that the review uses, with its value on
+  the new base, and the very date that the message gives. A later date would count as another rebasing.
+  Keep the old rows, since earlier reviews need them. If March 2022 went from 110 to 55 on 2022-04-25,
+  and March 2021 was 100, add `RPI,2021-03,50,2022-04-25`. Use the publisher's own figures or linking
+  factor, as the lease directs.
+- **If a value was mistyped,** correct its row.
+- **If it really was a large correction,** add the older months again with that date, at the same values.
+
 ## Forecasts
 
 `--assume RPI=3%` gives an index's yearly change after its latest month in the figures file.
@@ -87,6 +104,13 @@ but its exact value is used.
   or use `new rent`. Likewise, `keep excess` is taken at its word, even on a rent that has caught up.
 - **A revision between two reviews** is warned of, but isn't made up for. There's no warning if no
   later review has a `Figure` line for that month.
+- **Some rebasings go unnoticed,** and can give a wrong rent with no rejection. One is seen only if a
+  month has a row on each base, more than 5% apart. So it's missed if the base moves by 5% or less at a
+  time, or if only new months are on the new base, or if the new values were typed over the old ones.
+  Figures are then sorted by their publication dates alone. So one on the new base that's dated before
+  that revision, or one on the old base that's dated on or after it, is taken for the other. Nor is a
+  base that's written into a formula as a number checked, as in `RPI[2022-03] / 100`, or a pair of
+  bases that have different index names.
 - **Huge numbers.** A review whose rounded rent has more than 100 digits before the point is rejected.
   Other computed numbers have no limit, so named values that keep squaring one another, for example,
   can still take all of the time or memory that there is. An exact estimate grows with each year and
@@ -110,6 +134,9 @@ Proved:
 - **Revisions.** A formula gets its month's newest publication on or before the review's date. Each
   figure that's recorded for the working is that publication, with any value that it replaced. That the
   working lists every figure that was used is only tested.
+- **Rebasing.** No review's working has figures, or estimates' starting figures, from both sides of a
+  rebasing. The check rejects just those that do, and never for a rebasing that comes after the review.
+  It picks the earliest published, and then the earliest month.
 - **Rows.** No row of figures overwrites another. A row is refused as a duplicate exactly when an
   earlier one has the same index, month and publication date. In any order, the same rows give a month
   the same publications. That the whole output is then the same is only tested.
@@ -140,7 +167,7 @@ Proved:
 - **Amounts.** Each payment is its days' exact share of its period's rent, rounded once as the lease
   says, and is due on the day that LANGUAGE.md gives.
 - **Rejections.** A lease that has been read is rejected only if a review has a formula with no value
-  (as with a late or missing figure, or a division by zero), is a `new rent` that says nothing about
+  (as with a late or missing figure, or a division by zero), mixes bases, is a `new rent` that says nothing about
   the balance that it meets, has a floor above its cap, or would leave no rent or one of more than
   100 digits.
 - **Output.** Nothing goes to standard output until the whole schedule has been built.
@@ -162,7 +189,7 @@ test/model.py compares the CSV, every warning and line of the working, and each 
 day-by-day model on 1,600 random leases. They have up to four clauses, random formulas and every way
 of giving payment days. It does the same for 600 more whose figures stop early, most with `--assume`,
 and checks that their firm part is the same at other rates, and with no assumption. For 400 more with
-revisions, it also checks that shuffling the rows changes nothing, and that no revision alters an
+revisions, and 800 with rebasings, it also checks that shuffling the rows changes nothing, and that no revision alters an
 earlier review.
 test/long_lease.py runs a 999-year lease and forecasts it, which each take about a second.
 

@@ -20,6 +20,9 @@ pub data Figure {
 // Stands for a figure that's yet to come. It's made from `latest`, its index's last in the file.
 pub data Estimate { month: YearMonth, value: Fraction, expected: Date, latest: Figure }
 
+// A revision by more than this is a rebasing.
+const rebasing_percent = 5
+
 // A revision that's so large that it's taken to put its whole index on a new base from that day.
 pub data Rebasing {
   index: Text,
@@ -181,6 +184,42 @@ pub fn Figures.latest_month(self, index: Text) -> YearMonth? {
   }
 
   @latest_months.get(index)
+}
+
+// Every rebasing of every index, in no particular order.
+pub fn Figures.rebasings(self) -> List<Rebasing> {
+  claim every one: Rebasing { result.has(one) == @has_rebasing(one) }
+
+  var found = List<Rebasing>()
+  for (index, month), history in @by_month {
+    invariant every one: Rebasing {
+      found.has(one) == (@has_rebasing(one) and not _rest.has((one.index, one.month)))
+    }
+
+    found.append(rebasings_in(history, index, month))
+  }
+
+  found
+}
+
+fn rebasings_in(history: [Publication], index: Text, month: YearMonth) -> List<Rebasing> {
+  claim every one: Rebasing {
+    result.has(one) == (one.index == index and one.month == month and is_rebased_by(history, one))
+  }
+
+  var found = List<Rebasing>()
+  for at, Publication { value, published } in history {
+    invariant every one: Rebasing {
+      found.has(one)
+        == (one.index == index and one.month == month and is_rebased_by(history[..at], one))
+    }
+
+    if history.get(at - 1) is some(before) and value.strays_from(before.value, rebasing_percent) {
+      found.push(Rebasing { index, month, published, value, replaced: before.value })
+    }
+  }
+
+  found
 }
 
 pub fn Figures.assume(edit self, take assumed: Assumption) {

@@ -162,6 +162,17 @@ pub fn Fraction.is_above(self, other: Fraction) -> Bool {
   @numerator.mul(other.denominator).compare(other.numerator.mul(@denominator)) > 0
 }
 
+// Whether this is more than that many percent above or below `base`.
+pub fn Fraction.strays_from(self, base: Fraction, percent: u8) -> Bool {
+  spec mine = @top() * base.bottom()
+  spec theirs = base.top() * @bottom()
+  claim result == (100 * (mine - theirs).abs() > percent * theirs)
+
+  scaled_base = base.numerator.mul(@denominator)
+  gap = @numerator.mul(base.denominator).sub(scaled_base).abs()
+  gap.mul_int(100).compare(scaled_base.mul_int(percent)) > 0
+}
+
 pub fn Fraction.is_positive(self) -> Bool {
   claim result == (@top() > 0)
 

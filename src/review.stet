@@ -6,10 +6,10 @@ import ./evaluation {
   Evaluation, Note, Occasion, has_estimate, has_no_late_figure, shows_current_figures,
 }
 import ./expression { Definition, Formula, Value }
-import ./figures { Figures }
+import ./figures { Figures, Rebasing }
 import ./fraction { Fraction, at_most, whole }
 import ./meaning { Setting }
-import ./rebasing { keeps_to_one_base }
+import ./rebasing { Rebasings, keeps_to_one_base }
 import ./rounding { Rounding }
 
 // Stops a mistaken clause that keeps multiplying the rent by itself.
@@ -101,8 +101,11 @@ pub fn hold(
   occasion: Occasion,
   brought: Fraction,
   figures: Figures,
+  rebasings: Rebasings,
   definitions: [Definition],
 ) -> Review {
+  proved require rebasings.are_those_of(figures)
+
   claim if succeeds {
     result.occasion == occasion
       and result.brought == brought
@@ -121,10 +124,11 @@ pub fn hold(
       == not result.follows(clause, figures.without_assumptions(), definitions)
   }
 
-  // A review is rejected only if a formula has no value, it leaves excess unsettled, its limits
-  // cross, or the rent would be nothing or a runaway.
+  // A review is rejected only if a formula has no value, it mixes bases, it leaves excess
+  // unsettled, its limits cross, or the rent would be nothing or a runaway.
   spec setting = Setting { occasion, figures, definitions }
   claim if fails
+      and not (refuse_mixed_bases failed _)
       and not leaves_excess_unsettled(clause, brought)
       and change_of(clause, setting) is some(change)
       and collar_of(clause, setting) is some(collar) {
@@ -159,7 +163,9 @@ pub fn hold(
   floor = limit(edit evaluation, clause.floor)
   cap = limit(edit evaluation, clause.cap)
 
-  // This comes after the formulas, so that a late figure is always named.
+  // These checks come after the formulas, so that a late figure is always named. Mixed bases are
+  // first, since they could be what breaks the others.
+  refuse_mixed_bases(evaluation, clause, figures, rebasings)
   if clause.basis is :new_rent(_) and clause.excess is none and brought.is_positive() {
     fail evaluation.rejection(
       clause.at,
@@ -214,6 +220,30 @@ pub fn hold(
     rounding: clause.rounding,
     rent,
   }
+}
+
+fn refuse_mixed_bases(
+  evaluation: Evaluation,
+  clause: Clause,
+  figures: Figures,
+  rebasings: Rebasings,
+) {
+  proved require rebasings.are_those_of(figures)
+  claim succeeds == keeps_to_one_base(evaluation.notes, figures)
+
+  // A rebasing that comes after a review never gets it rejected.
+  claim if fails {
+    any one: Rebasing {
+      figures.has_rebasing(one) and one.published <= evaluation.occasion.date
+    }
+  }
+
+  Rebasing { index, month, published, value, replaced } =
+    rebasings.first_dividing(rebasing.sources(evaluation.notes)) else return
+  fail evaluation.rejection(
+    clause.at,
+    "uses figures from before and after {index} was rebased on {published}, when its value for {month} was revised from {replaced.text()} to {value.text()}; add the older figures on the new base, with that publication date",
+  )
 }
 
 pub fn changed(rent: Fraction, change: Fraction) -> Fraction {

@@ -8,7 +8,7 @@ import ./fraction { Fraction, whole }
 import ./lease { Lease }
 import ./particulars { Particulars }
 import ./payments { Payment, Stretch, covers }
-import ./rebasing { keeps_to_one_base }
+import ./rebasing { Rebasings, keeps_to_one_base }
 import ./review { Review }
 
 // `reviews` are in the same order as the lease's. `end` is the day after the last that's billed.
@@ -249,6 +249,7 @@ fn hold_reviews(lease: Lease, count: Size, figures: Figures) -> List<Review> {
   claim if succeeds { mix_no_bases(result, figures) }
 
   start = lease.particulars
+  rebasings = Rebasings(figures)
   var reviews = List<Review>()
   for planned in lease.reviews[..count] {
     previous: read Review? = reviews.last()
@@ -263,7 +264,14 @@ fn hold_reviews(lease: Lease, count: Size, figures: Figures) -> List<Review> {
 
     brought = previous?.outcome.carried else whole(0)
     reviews.push(
-      review.hold(lease.clauses[planned.clause], occasion, brought, figures, lease.definitions)
+      review.hold(
+        lease.clauses[planned.clause],
+        occasion,
+        brought,
+        figures,
+        rebasings,
+        lease.definitions,
+      )
     )
   }
 
