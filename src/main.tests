@@ -1016,3 +1016,22 @@ test "a rebasing is accepted if each review keeps to one side of it" with scenar
 
   expect_run(yearly_until(2024), figures_csv, "", CommandResult { stdout })
 }
+
+test "a revision under a mistyped name is refused, and not ignored" with scenarios {
+  name = each("rpi", "RPI\u{a0}")
+  figures_csv = """
+    index,month,value,published
+    RPI,2021-03,100,2021-04-15
+    RPI,2022-03,110,2022-04-15
+    {name},2022-03,108,2022-04-25
+    """
+
+  expect_run(
+    yearly_until(2023),
+    figures_csv,
+    "",
+    rejection(
+      "f.csv:4: the index '{name}' differs from the earlier 'RPI' only in capitals, spaces or no-break spaces"
+    ),
+  )
+}
