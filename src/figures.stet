@@ -45,6 +45,14 @@ pub type Figures {
   }
   claim every index, latest in @latest_months { @by_month.has((index, latest)) }
 
+  // No index's figures are split between two spellings of its name.
+  claim every index, _ in @latest_months {
+    every other, _ in @latest_months { index == other or plain_name(index) != plain_name(other) }
+  }
+
+// What's left of a name without the differences that are easily mistyped, or can't be seen.
+fn plain_name(index: Str) -> Text { index.lower_ascii().replace(" ", "").replace("\u{a0}", "") }
+
 pub spec fn is_oldest_first(history: [Publication]) -> Bool {
   every later in 0..history.size {
     every earlier in 0..later { history[earlier].published < history[later].published }

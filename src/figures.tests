@@ -185,3 +185,34 @@ test "an estimate starts from the newest value by its review, and is due as if u
   expect estimate?.value == fraction.read(value)
   expect estimate?.expected == date("2024-03-14")
 }
+
+// Pieces of an index's name, and what each counts as when two names are compared.
+table Piece      | text: Str | counts_as: Str {
+  capital        | "R"       | "r"
+  small          | "r"       | "r"
+  space          | " "       | ""
+  no_break_space | "\u{a0}"  | ""
+  hyphen         | "-"       | "-"
+  capital_accent | "À"       | "À"
+  small_accent   | "à"       | "à"  // Its last byte is also a no-break space's.
+}
+
+test "the first row whose name is another spelling of an earlier one is refused" (
+  drawn: List<[Piece; 3]>,
+) {
+  var text = Text(header), earlier = List<(Text, Text)>(), expected = "accepted"
+  for at, pieces in drawn.filter(pieces => pieces.any(piece => piece != :space)) {
+    written = pieces.map(piece => piece.text).join("")
+    name = written.trim()
+    counts_as = pieces.map(piece => piece.counts_as).join("")
+    text.add("{written},{(at + 1).zero_pad(4)}-01,1,9999-01-01\n")
+    if expected == "accepted"
+        and earlier.first_where(one => one.0 != name and one.1 == counts_as) is some((other, _)) {
+      expected = "{at + 2}: the index '{name}' differs from the earlier '{other}' only in capitals, spaces or no-break spaces"
+    }
+
+    earlier.push((Text(name), counts_as))
+  }
+
+  expect refusal(text) == expected
+}
