@@ -25,7 +25,7 @@ count, at both reviews, so an estimate neither gets a warning nor stands as the 
 11. The order of the rows in the figures file never changes a schedule.
 12. The working shows the publication that each rent really came from.
 13. A figures file with no revisions gives the schedule and the exit code that it gave before
-    revisions were accepted.
+    revisions were accepted, unless it has two spellings of one index's name, which are refused.
 14. A review warns of a figure exactly when its value has changed since the last review that used it.
     The warning never alters a rent or the exit code.
 15. No review mixes figures from both sides of a rebasing, and nothing published after its date gets
@@ -61,6 +61,8 @@ LANGUAGE.md gives the language's rules. Besides those:
   value starts from that month's newest publication by the review date.
 - An index's name must match the figures file exactly. The file's columns may be in any order, and
   extra ones are ignored. Each of the four that matter may appear only once.
+- When two names in the figures file are compared, only U+00A0 counts as a no-break space. They're
+  refused even if the lease uses neither.
 - A missing figure rejects the lease, unless it's for a month after the latest of an index that has an
   `--assume`. No other month's figure is used in its place.
 - An index's latest month is the last that the file measures, whenever it was published. So if its

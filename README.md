@@ -42,6 +42,8 @@ revision, its line in the working ends with the value that was published just be
     Figure    RPI for 2022-03 = 321.9, published 2022-04-27, revised from 321
 
 Two rows with the same index, month and publication date are refused, even if their values agree.
+So is any file with two index names that differ only in the capitals A to Z, spaces or no-break spaces,
+such as `RPI` and `rpi`, since one could hide a revision. Ordinary spaces round a cell are ignored.
 
 ### A figure that changes between reviews
 
@@ -111,6 +113,8 @@ but its exact value is used.
   that revision, or one on the old base that's dated on or after it, is taken for the other. Nor is a
   base that's written into a formula as a number checked, as in `RPI[2022-03] / 100`, or a pair of
   bases that have different index names.
+- **Any other slip in an index's name,** such as `RIP`, makes a separate index, so a revision under
+  that name is ignored.
 - **Huge numbers.** A review whose rounded rent has more than 100 digits before the point is rejected.
   Other computed numbers have no limit, so named values that keep squaring one another, for example,
   can still take all of the time or memory that there is. An exact estimate grows with each year and
@@ -140,6 +144,8 @@ Proved:
 - **Rows.** No row of figures overwrites another. A row is refused as a duplicate exactly when an
   earlier one has the same index, month and publication date. In any order, the same rows give a month
   the same publications. That the whole output is then the same is only tested.
+- **Names.** No two indexes in an accepted file have the same name once capitals and spaces are left
+  out. Leaving them out, and that no other names are refused, are only tested.
 - **Estimates** are made only for an assumed index, and a month after all of its figures. Each is
   exactly what the rule in [Forecasts](#forecasts) gives from the latest month's value on the review's
   date, and no assumed fall takes it to zero. A review is rejected if it needs an estimate that's

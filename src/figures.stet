@@ -35,6 +35,7 @@ pub data Rebasing {
 pub type Figures {
   by_month: Map<(Text, YearMonth), List<Publication>>,
   latest_months: Map<Text, YearMonth> = Map(),
+  spellings: Map<Text, Text> = Map(),  // Each index's name, by its `plain_name`.
   pub readonly assumptions: List<Assumption> = [],
 }
   claim every key, history in @by_month {
@@ -44,6 +45,7 @@ pub type Figures {
       and key.1 <= latest
   }
   claim every index, latest in @latest_months { @by_month.has((index, latest)) }
+  claim every index, _ in @latest_months { @spellings.get(plain_name(index)) == index }
 
   // No index's figures are split between two spellings of its name.
   claim every index, _ in @latest_months {
@@ -235,8 +237,15 @@ pub fn Figures.assume(edit self, take assumed: Assumption) {
   @assumptions.push(assumed)
 }
 
+// How this name was written when it was first met, which may be now.
+fn Figures.first_spelling(edit self, index: Text) -> Text {
+  @spellings.get_or_insert(plain_name(index), index)
+}
+
 // Returns false if the month already has a publication on that day.
 fn Figures.add(edit self, figure: Figure) -> Bool {
+  proved require @spellings.get(plain_name(figure.index)) == figure.index
+
   claim result == not any one in (old self).history(figure.index, figure.month) {
     one.published == figure.published
   }
@@ -319,6 +328,14 @@ fn read_rows(text: Str) -> Figures {
     if rows.row.all(cell => cell.is_blank()) { continue }
 
     figure = read_figure(rows, columns)
+    spelling = figures.first_spelling(figure.index)
+    if spelling != figure.index {
+      fail bad_row(
+        rows,
+        "the index '{figure.index}' differs from the earlier '{spelling}' only in capitals, spaces or no-break spaces",
+      )
+    }
+
     if not figures.add(figure) {
       fail bad_row(
         rows,
