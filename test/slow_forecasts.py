@@ -1,0 +1,56 @@
+#!/usr/bin/env python3
+"""Times $PROGRAM on leases whose exact fractions grow to many thousands of digits.
+
+The limits are on processor time, since the other scripts run beside this one.
+"""
+import os
+import resource
+import subprocess
+
+RPI_AND_CPI = "RPI,2024-03,383.0,2024-04-17\nCPI,2024-03,133.0,2024-04-17\n"
+PASTED_RPI = "RPI=2.80373831775701%"
+CARRYING = "carry excess forward cap"
+
+
+def average(indexes, lags, month):
+    figures = [f"{index}[{month} - {lag} months]" for index in indexes for lag in lags]
+    return f"({' + '.join(figures)}) / {len(figures)}"
+
+
+def following(indexes, lags=[2]):
+    return f"""
+        let before = {average(indexes, lags, "previous_month")}
+        let now = {average(indexes, lags, "review_month")}
+        change growth(from before to now)"""
+
+
+def last_rent(seconds, first_year, years, every, statements, rates, rows=RPI_AND_CPI):
+    """Runs a lease from that year's May, with and without --csv, and each in that many seconds."""
+    with open("lease", "w") as out:
+        out.write(f"""
+            term {first_year}-05-01 to {first_year + years}-04-30
+            rent 10,000 per year
+            payable yearly in advance
+            round payments to 0.01 half up
+            review every {every} from {first_year + 1}-05-01 {statements} round rent to 0.01 half up end""")
+    with open("figures", "w") as out:
+        out.write("index,month,value,published\n" + rows)
+
+    def run(*options):
+        command = [os.environ["PROGRAM"], "lease", "figures", *(f"--assume={rate}" for rate in rates), *options]
+        result = subprocess.run(
+            command, capture_output=True, encoding="utf-8",
+            preexec_fn=lambda: resource.setrlimit(resource.RLIMIT_CPU, (seconds, seconds)))
+        assert result.returncode >= 0, f"stopped before it finished, with {seconds} s: {years} years of {statements}"
+        assert (result.returncode, result.stderr) == (0, ""), result.stderr
+        return result.stdout
+
+    rent = run().rsplit("New rent", 1)[1].split()[0]
+    assert run("--csv").splitlines()[-1].split(",")[5] == rent.replace(",", "")
+    return rent
+
+
+# Each takes a fraction of its limit, which leaves room for a slower machine.
+two_indexes, two_rates = following(["RPI", "CPI"]), ["RPI=3%", "CPI=2%"]
+assert last_rent(10, 2024, 99, "month", f"{two_indexes} {CARRYING} 0.1%", two_rates) == "32,394.78"
+assert last_rent(40, 2024, 999, "year", f"{two_indexes} {CARRYING} 2%", two_rates) == "3,828,003,487,581.76"
