@@ -44,3 +44,35 @@ test "in brief, a number is cut short after six decimals, and isn't rounded" {
   expect ratio(2_469_135, 2).money_text(:brief) == "1,234,567.50"
   expect ratio(1_280_001, 128).money_text(:brief) == "10,000.007812…"
 }
+
+// A product of powers, so that two of them are long, and often have factors in common.
+data Powers { twos: u8, threes: u8, fives: u8, other: u64, others: u8 }
+
+fn Powers.value(self) -> Integer {
+  Integer.from_int(2)
+    .pow(@twos)
+    .mul(Integer.from_int(3).pow(@threes))
+    .mul(Integer.from_int(5).pow(@fives))
+    .mul(big.Nat.from_u64(@other).to_integer().add_int(1).pow(@others))
+}
+
+// The slow and plain way, which divides the whole result by the library's gcd.
+fn in_lowest_terms(top: Integer, bottom: Integer) -> Fraction? {
+  common = Integer.from_sign_and_magnitude(bottom.negative, top.magnitude.gcd(bottom.magnitude))
+  numerator = (try top.div_rem_floor(common)).quotient
+  denominator = (try bottom.div_rem_floor(common)).quotient
+  if denominator.is_zero() { none } else { Fraction { numerator, denominator } }
+}
+
+test "arithmetic on long fractions gives lowest terms" (parts: [Powers; 4], signs: [i8; 2]) {
+  [a, c] = [parts[0].value().mul_int(signs[0]), parts[2].value().mul_int(signs[1])]
+  [b, d] = [parts[1].value(), parts[3].value()]
+  x = reduced(a, b)
+  y = reduced(c, d)
+  expect x == in_lowest_terms(a, b)
+  expect x.plus(y) == in_lowest_terms(a.mul(d).add(c.mul(b)), b.mul(d))
+  expect x.minus(y) == in_lowest_terms(a.mul(d).sub(c.mul(b)), b.mul(d))
+  expect x.times(y) == in_lowest_terms(a.mul(c), b.mul(d))
+  expect x.over(y) == in_lowest_terms(a.mul(d), b.mul(c))
+  expect x.plus(y).minus(y) == x and x.minus(x) == whole(0)
+}

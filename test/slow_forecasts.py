@@ -4,6 +4,7 @@
 The limits are on processor time, since the other scripts run beside this one.
 """
 import os
+import random
 import resource
 import subprocess
 
@@ -54,3 +55,15 @@ def last_rent(seconds, first_year, years, every, statements, rates, rows=RPI_AND
 two_indexes, two_rates = following(["RPI", "CPI"]), ["RPI=3%", "CPI=2%"]
 assert last_rent(10, 2024, 99, "month", f"{two_indexes} {CARRYING} 0.1%", two_rates) == "32,394.78"
 assert last_rent(40, 2024, 999, "year", f"{two_indexes} {CARRYING} 2%", two_rates) == "3,828,003,487,581.76"
+
+# Other ways to get a long balance: one that's used up again, one on three indexes, and one with no forecast.
+last_rent(10, 2024, 150, "month", f"{two_indexes} {CARRYING} if review_number < 900 then 0.1% else 0.4%", two_rates)
+last_rent(
+    10, 2024, 300, "year", f"{following(['RPI', 'CPI', 'AWE'])} floor 1% {CARRYING} 2%",
+    ["RPI=4%,3.1%", "CPI=-0.5%,2.25%", "AWE=3.7%"], RPI_AND_CPI + "AWE,2024-03,211.7,2024-04-17\n")
+
+rng, level, rows = random.Random(1), 100_000, ""
+for month in range(2024 * 12, 2525 * 12):
+    level += rng.randrange(level // 200)
+    rows += f"RPI,{month // 12}-{month % 12 + 1:02},{level / 1000:.3f},{month // 12}-{month % 12 + 1:02}-28\n"
+last_rent(10, 2024, 500, "month", f"{following(['RPI'])} {CARRYING} 0.2%", [], rows)
