@@ -1,6 +1,11 @@
 // Exact numbers of any size. A ratio of two index figures seldom ends as a decimal, so every value
 // is kept as a fraction until the lease says to round it.
+//
+// In a long lease they reach a million digits, and finding the common divisor of two such numbers
+// is far slower than multiplying them. So each operation cancels between its operands' parts, and
+// doesn't reduce its whole result.
 import big { Integer }
+import ./divisor { greatest_common }
 
 // Always in lowest terms, so `==` compares values.
 pub type Fraction { numerator: Integer, denominator: Integer }
@@ -82,6 +87,12 @@ pub proof fn product_is_exact(
   claim product.equals(a_top * b_top, a_bottom * b_bottom)
 }
 
+// Nor does a sum with 1.
+pub proof fn one_more_is_exact(total: Fraction, a: Fraction, top: Int, bottom: Int) {
+  require total.equals(a.bottom() + a.top(), a.bottom()), a.equals(top, bottom)
+  claim total.equals(bottom + top, bottom)
+}
+
 // A difference doesn't depend on how the part that's taken away is written.
 pub proof fn difference_is_exact(
   difference: Fraction,
@@ -111,15 +122,16 @@ fn reduced(top: Integer, bottom: Integer) -> Fraction {
   proved require bottom.value() != 0
   claim result.equals(top.value(), bottom.value())
 
-  divisor = top.magnitude.gcd(bottom.magnitude)
-  common = Integer.from_sign_and_magnitude(bottom.negative, divisor)
+  size = greatest_common(top.magnitude, bottom.magnitude)
+  common = Integer.from_sign_and_magnitude(bottom.negative, size)
   Fraction { numerator: exact_quotient(top, common), denominator: exact_quotient(bottom, common) }
 }
 
-// The library's gcd is only tested, so this checks that it really divides.
+// A greatest common divisor is only tested, so this checks that it really divides.
 fn exact_quotient(n: Integer, divisor: Integer) -> Integer {
   claim result.value() * divisor.value() == n.value() and divisor.value() != 0
 
+  if divisor.to_int() == 1 { return n }
   division = n.div_rem_floor(divisor) else panic("a common divisor isn't zero")
   if not division.remainder.is_zero() { panic("a common divisor leaves no remainder") }
   division.quotient
@@ -128,21 +140,24 @@ fn exact_quotient(n: Integer, divisor: Integer) -> Integer {
 pub fn Fraction.plus(self, other: Fraction) -> Fraction {
   claim is_sum(result, self, other)
 
-  top = @numerator.mul(other.denominator).add(other.numerator.mul(@denominator))
-  reduced(top, @denominator.mul(other.denominator))
+  // Both are in lowest terms, so only a factor that their denominators share can cancel.
+  shared = greatest_common(@denominator.magnitude, other.denominator.magnitude).to_integer()
+  mine = exact_quotient(@denominator, shared)
+  theirs = exact_quotient(other.denominator, shared)
+  part = reduced(@numerator.mul(theirs).add(other.numerator.mul(mine)), shared)
+  Fraction { numerator: part.numerator, denominator: mine.mul(theirs.mul(part.denominator)) }
 }
 
 pub fn Fraction.minus(self, other: Fraction) -> Fraction {
   claim is_sum(self, result, other)
 
-  top = @numerator.mul(other.denominator).sub(other.numerator.mul(@denominator))
-  reduced(top, @denominator.mul(other.denominator))
+  @plus(Fraction { ..other, numerator: other.numerator.neg() })
 }
 
 pub fn Fraction.times(self, other: Fraction) -> Fraction {
   claim result.equals(@top() * other.top(), @bottom() * other.bottom())
 
-  reduced(@numerator.mul(other.numerator), @denominator.mul(other.denominator))
+  coprime_product(reduced(@numerator, other.denominator), reduced(other.numerator, @denominator))
 }
 
 // Returns none for a division by zero.
@@ -153,7 +168,17 @@ pub fn Fraction.over(self, other: Fraction) -> Fraction? {
   }
 
   if other.numerator.is_zero() { return none }
-  reduced(@numerator.mul(other.denominator), @denominator.mul(other.numerator))
+  coprime_product(reduced(@numerator, other.numerator), reduced(other.denominator, @denominator))
+}
+
+// For two fractions that have nothing to cancel between them.
+fn coprime_product(a: Fraction, b: Fraction) -> Fraction {
+  claim result.top() == a.top() * b.top() and result.bottom() == a.bottom() * b.bottom()
+
+  Fraction {
+    numerator: a.numerator.mul(b.numerator),
+    denominator: a.denominator.mul(b.denominator),
+  }
 }
 
 pub fn Fraction.is_above(self, other: Fraction) -> Bool {

@@ -252,7 +252,18 @@ pub fn changed(rent: Fraction, change: Fraction) -> Fraction {
     rent.bottom() * change.bottom(),
   )
 
-  rent.times(whole(1).plus(change))
+  factor = whole(1).plus(change)
+  product = rent.times(factor)
+  proof fraction.product_is_exact(
+    product,
+    rent,
+    rent.top(),
+    rent.bottom(),
+    factor,
+    change.bottom() + change.top(),
+    change.bottom(),
+  )
+  product
 }
 
 fn limit(edit evaluation: Evaluation, formula: Formula?) -> Fraction? {
