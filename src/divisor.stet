@@ -5,6 +5,9 @@ import big { Nat }
 // A number of up to this many bits is too short to need a shortcut.
 const short_bits = 256
 
+// 5^27 is the largest power of 5 that fits in 64 bits.
+const fives_in_a_word = 27
+
 pub fn greatest_common(a: Nat, b: Nat) -> Nat {
   if a.bit_length() < b.bit_length() { return greatest_common(b, a) }
   if b.to_u64() == 1 { return Nat.from_u64(1) }
@@ -33,6 +36,22 @@ fn folded(n: Nat, modulus: Nat) -> Nat {
 
   rest
 }
+
+// Divides `n` by 2s and 5s until it's short, or is none if it finds that it can't. It always can if
+// `n` has no other factor.
+pub fn without_tens(n: Nat) -> Nat? {
+  odd = n.shr(try n.trailing_zeros())
+  surplus = odd.bit_length() - short_bits
+  if surplus <= 0 { return odd }
+
+  // A bit is a little more than 0.4306765 of a factor of 5. Trying a few first is much cheaper.
+  fives = surplus.mul_div(4_306_765, 10_000_000, :down) else panic("it's less than the surplus")
+  if not remainder(odd, power_of_five(min(fives, fives_in_a_word))).is_zero() { return none }
+  division = try odd.div_rem(power_of_five(fives))
+  if division.remainder.is_zero() { division.quotient } else { none }
+}
+
+fn power_of_five(exponent: Size) -> Nat { Nat.from_u64(5).pow(exponent) }
 
 fn remainder(n: Nat, modulus: Nat) -> Nat {
   (n.div_rem(modulus) else panic("a modulus isn't zero")).remainder

@@ -5,7 +5,7 @@
 // is far slower than multiplying them. So each operation cancels between its operands' parts, and
 // doesn't reduce its whole result.
 import big { Integer }
-import ./divisor { greatest_common }
+import ./divisor { greatest_common, without_tens }
 
 // Always in lowest terms, so `==` compares values.
 pub type Fraction { numerator: Integer, denominator: Integer }
@@ -305,12 +305,11 @@ pub type Length = full | brief
 pub fn Fraction.text(self, min_places: Size = 0, length: Length = :full) -> Text {
   sign = if @numerator.negative { "-" } else { "" }
 
-  // A denominator of 2^a * 5^b needs max(a, b) places, which is less than its length in bits.
-  (digits, is_exact) = match length {
-    :full => @digits_to(@denominator.magnitude.bit_length())
-    :brief => @digits_to(places_shown)
-  }
-
+  // A denominator of 2^a * 5^b needs max(a, b) places, which is less than its length in bits. A
+  // long one with other factors never ends, and it would be slow to find that out from the digits.
+  in_full = length == :full and without_tens(@denominator.magnitude) is not none
+  (digits, is_exact) =
+    @digits_to(if in_full { @denominator.magnitude.bit_length() } else { places_shown })
   if not is_exact { return "{sign}{@digits_to(places_shown).0}…" }
 
   (units, after_point) = digits.without_trailing_zeros().cut('.')

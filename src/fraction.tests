@@ -76,3 +76,13 @@ test "arithmetic on long fractions gives lowest terms" (parts: [Powers; 4], sign
   expect x.over(y) == in_lowest_terms(a.mul(d), b.mul(c))
   expect x.plus(y).minus(y) == x and x.minus(x) == whole(0)
 }
+
+test "a long decimal is written in full, unless it never ends" (twos: u8, fives: u8) {
+  places = 8 * Int(max(twos, fives)) + 1
+  bottom = Integer.from_int(2).pow(8 * Int(twos)).mul(Integer.from_int(5).pow(8 * Int(fives) + 1))
+  tiny = reduced(Integer.from_int(1), bottom)
+  expect read(tiny.text()) == tiny and tiny.text().size <= places + 2
+
+  threes = reduced(Integer.from_int(1), Integer.from_int(3).pow(each(1, 200)))
+  expect whole(1).plus(tiny.times(threes)).text().ends_with("…")
+}
