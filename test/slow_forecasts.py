@@ -67,3 +67,6 @@ for month in range(2024 * 12, 2525 * 12):
     level += rng.randrange(level // 200)
     rows += f"RPI,{month // 12}-{month % 12 + 1:02},{level / 1000:.3f},{month // 12}-{month % 12 + 1:02}-28\n"
 last_rent(10, 2024, 500, "month", f"{following(['RPI'])} {CARRYING} 0.2%", [], rows)
+
+a_year = range(2, 14)
+assert last_rent(40, 2025, 999, "year", following(["RPI"], a_year), [PASTED_RPI]) == "9,658,037,425,564,745.16"
