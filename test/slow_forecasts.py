@@ -70,3 +70,9 @@ last_rent(10, 2024, 500, "month", f"{following(['RPI'])} {CARRYING} 0.2%", [], r
 
 a_year = range(2, 14)
 assert last_rent(40, 2025, 999, "year", following(["RPI"], a_year), [PASTED_RPI]) == "9,658,037,425,564,745.16"
+
+# Other ways to combine long estimates: at a falling rate, at many rates, from a fixed base, and across two indexes.
+last_rent(10, 2025, 700, "year", following(["RPI"], a_year), ["RPI=-0.373831775700935%"])
+last_rent(10, 2025, 700, "year", following(["RPI"], a_year), [PASTED_RPI + ",1.86915887850467%,3.2710280373832%" * 5])
+last_rent(10, 2025, 700, "year", f"new rent start_rent * {average(['RPI'], a_year, 'review_month')} / RPI[2024-03]", [PASTED_RPI])
+last_rent(10, 2025, 500, "year", following(["RPI", "CPI"], a_year), [PASTED_RPI, "CPI=1.86915887850467%"])
