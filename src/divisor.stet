@@ -8,8 +8,23 @@ const short_bits = 256
 // 5^27 is the largest power of 5 that fits in 64 bits.
 const fives_in_a_word = 27
 
-pub fn greatest_common(a: Nat, b: Nat) -> Nat {
-  if a.bit_length() < b.bit_length() { return greatest_common(b, a) }
+pub fn greatest_common(top: Nat, bottom: Nat) -> Nat {
+  bound = decimal_bound(top, bottom) else return by_remainders(top, bottom)
+  by_remainders(by_remainders(top, bound), bottom)
+}
+
+// An estimate's denominator is nearly all 2s and 5s, of which its numerator has few. For such a
+// pair, this gives a short multiple of their greatest common divisor, which is much quicker to work
+// with.
+fn decimal_bound(top: Nat, bottom: Nat) -> Nat? {
+  if not short_bits < bottom.bit_length() <= 4 * top.bit_length() { return none }
+  fives = power_of_five(fives_in_a_word)
+  if remainder(top, fives).is_zero() { return none }
+  (try without_tens(bottom)).mul(fives).shl(try top.trailing_zeros())
+}
+
+fn by_remainders(a: Nat, b: Nat) -> Nat {
+  if a.bit_length() < b.bit_length() { return by_remainders(b, a) }
   if b.to_u64() == 1 { return Nat.from_u64(1) }
   folded(a, b).gcd(b)
 }
