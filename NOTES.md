@@ -73,6 +73,8 @@ LANGUAGE.md gives the language's rules. Besides those:
 - A malformed or repeated `--assume` is reported before any file is read.
 - A forecast review's working cuts values short, but quotes the clause's formulas and rounding step in
   full. The `Assumed` lines, the payments and a rejection's message aren't cut short either.
+- A 99-year forecast with monthly reviews that carries excess on two indices, at rates such as 3% and
+  2%, must take under 10 seconds. Nothing is rounded or refused to save time.
 - A rejection in a forecast rejects the whole lease, firm part included. `--until` stops before it.
 - The term must be within the years 1 to 9998, a number may have 5,000 digits, and a formula may be
   200 steps deep, counting the named values that it uses.

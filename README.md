@@ -99,6 +99,24 @@ headed `Forecast payments, not to be billed`, and with `--assume`, `--csv` has a
 which is `firm` or `forecast`. A forecast's working cuts each value short after six decimals with `…`,
 but its exact value is used.
 
+### How long they take
+
+Exact figures grow with each year and each decimal of a rate. A carried balance that follows two
+indices grows much faster, since each review adds a fraction with a new denominator. On one machine:
+
+| Forecast | Years | Time |
+|-|-:|-:|
+| Monthly reviews on the average of two indices, at 3% and 2%, carrying excess | 99 | 0.4 s |
+| The same | 300 | 13 s |
+| The same with yearly reviews | 999 | 5 s, and 700 MB |
+| Yearly reviews on a 12-month average, at 2.80373831775701% | 999 | 4 s |
+| Yearly reviews on two indices, both at such pasted rates, carrying excess | 250 | 1 s |
+| The same | 999 | 100 s, and 5 GB |
+
+To avoid a long wait, give rates with a decimal or two, or stop sooner with `--until`. If the lease
+rounds its change, as in `change round(growth(from before to now) to 0.1% half up)`, write that,
+and the balance stays short.
+
 ## What it can't catch
 
 - **A carrying `change` that measures from a fixed base** can't be told from a right one, so it's
@@ -185,6 +203,8 @@ Only tested:
 - Reading the command line, assumptions, leases and figures, and passing them to the proved code.
   That includes operator precedence, the kinds of value, the dates in a series of reviews, and which
   payment days a lease's words give.
+- That fractions are in lowest terms. Comparing a figure with its last use relies on that, so that
+  105.0 is the same as 105.
 - Finding a date's month and moving a month, which the proofs leave to Stet's library.
 - That a review after `--until` can't get the lease rejected.
 - All that's printed: the working and its warnings, the payments' tables, totals and CSV, what's marked
@@ -198,6 +218,7 @@ and checks that their firm part is the same at other rates, and with no assumpti
 revisions, and 800 with rebasings, it also checks that shuffling the rows changes nothing, and that no revision alters an
 earlier review.
 test/long_lease.py runs a 999-year lease and forecasts it, which each take about a second.
+test/slow_forecasts.py puts time limits on ten leases whose fractions grow very long.
 
 Checked as the program runs, which stops if one is ever false: that a fraction keeps its value when
 it's put in lowest terms, that a formula's values are of the kinds that the parser found, and that no
