@@ -79,7 +79,11 @@ pub fn Collar.apply(self, change: Fraction, brought: Fraction) -> Outcome {
   if floored.is_above(cap) {
     if @excess != :carry { return Outcome { ..plain, applied: cap } }
     banked = floored.minus(cap)
-    return Outcome { ..plain, applied: cap, banked, carried: brought.plus(banked) }
+    total = brought.plus(banked)
+
+    // This step keeps the proof quick.
+    proof banking_keeps_sign(floored, cap, banked, brought, total)
+    return Outcome { ..plain, applied: cap, banked, carried: total }
   }
 
   if @excess != :carry { return plain }
@@ -111,4 +115,23 @@ pub proof fn nothing_is_left(
   require collar.gives(change, brought, outcome)
   require collar.excess == :clear or (collar.excess != :carry and brought.top() == 0)
   claim outcome.carried.top() == 0
+}
+
+proof fn banking_keeps_sign(
+  floored: Fraction,
+  cap: Fraction,
+  banked: Fraction,
+  brought: Fraction,
+  total: Fraction,
+) {
+  require not at_most(floored, cap), is_sum(floored, banked, cap)
+  require brought.top() >= 0, is_sum(total, brought, banked)
+  claim banked.top() > 0 and total.top() > 0
+
+  // This step keeps the proof quick.
+  fraction.sign_is_kept(
+    banked,
+    floored.top() * cap.bottom() - cap.top() * floored.bottom(),
+    floored.bottom() * cap.bottom(),
+  )
 }

@@ -189,7 +189,7 @@ pub fn hold(
     exact_rent.equals(asked.top(), asked.bottom())
   } by {
     if asked.over(occasion.rent) is some(ratio) {
-      change_leads_back(occasion.rent, asked, ratio, change, whole(1).plus(change), exact_rent)
+      change_leads_back(occasion.rent, asked, ratio, change, exact_rent)
     }
   }
 
@@ -288,24 +288,25 @@ proof fn change_leads_back(
   asked: Fraction,
   ratio: Fraction,
   change: Fraction,
-  factor: Fraction,
   changed: Fraction,
 ) {
   require before.top() != 0,
     ratio.equals(asked.top() * before.bottom(), asked.bottom() * before.top())
   require ratio.equals(change.top() + change.bottom(), change.bottom())
-  require factor.equals(change.top() + change.bottom(), change.bottom())
-  require changed.equals(before.top() * factor.top(), before.bottom() * factor.bottom())
+  require changed.equals(
+    before.top() * (change.bottom() + change.top()),
+    before.bottom() * change.bottom(),
+  )
   claim changed.equals(asked.top(), asked.bottom())
 
-  prove factor.equals(ratio.top(), ratio.bottom())
+  prove changed.equals(before.top() * ratio.top(), before.bottom() * ratio.bottom())
 
   fraction.product_is_exact(
     changed,
     before,
     before.top(),
     before.bottom(),
-    factor,
+    ratio,
     asked.top() * before.bottom(),
     asked.bottom() * before.top(),
   )
