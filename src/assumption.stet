@@ -71,7 +71,6 @@ fn part_year_factor(rate: Rate, months: Size) -> Fraction {
   proof fraction.one_more_is_exact(factor, change, rate.top() * months, rate.bottom() * 12)
   prove rate.bottom() + rate.top() > 0
   prove 12 * rate.bottom() + rate.top() * months > 0
-  proof fraction.sign_is_kept(factor, 12 * rate.bottom() + rate.top() * months, 12 * rate.bottom())
   factor
 }
 

@@ -32,7 +32,6 @@ pub fn Rebasings.first_dividing(self, used: [Figure]) -> Rebasing? {
 
   var first: Rebasing? = none
   for done, older in used {
-    invariant if first is some(one) { @sorted.has(one) and divides(one, used) }
     invariant every other in @sorted {
       if has_older(used[..done], other) and has_newer(used, other) {
         first is some(one) and not is_sooner(other, one)

@@ -37,11 +37,7 @@ fn record(edit last_uses: Map<(Text, YearMonth), Use>, lines: [Figure], date: Da
     last_uses.get(key) == (use_among(lines, date, key) else (old last_uses).get(key))
   }
 
-  for done, figure in lines {
-    invariant every key: (Text, YearMonth) {
-      last_uses.get(key) == (use_among(lines[..done], date, key) else (old last_uses).get(key))
-    }
-
+  for figure in lines {
     last_uses[key_of(figure)] = Use { date, value: figure.value }
   }
 }

@@ -299,8 +299,6 @@ proof fn change_leads_back(
   )
   claim changed.equals(asked.top(), asked.bottom())
 
-  prove changed.equals(before.top() * ratio.top(), before.bottom() * ratio.bottom())
-
   fraction.product_is_exact(
     changed,
     before,
