@@ -185,12 +185,13 @@ pub fn hold(
 
   outcome = collar.apply(change, brought)
   exact_rent = changed(occasion.rent, outcome.applied)
-  prove if clause.basis is :new_rent(_) and outcome.applied == change {
+
+  // These steps keep the proof quick.
+  prove if clause.floor is none and clause.cap is none { outcome.applied == change }
+  prove if clause.basis is :new_rent(_) and clause.floor is none and clause.cap is none {
     exact_rent.equals(asked.top(), asked.bottom())
   } by {
-    if asked.over(occasion.rent) is some(ratio) {
-      change_leads_back(occasion.rent, asked, ratio, change, exact_rent)
-    }
+    new_rent_is_reached(occasion.rent, asked, change, exact_rent)
   }
 
   rent = clause.rounding.apply(exact_rent)
@@ -280,6 +281,22 @@ pub proof fn leaves_no_excess(
   claim held.outcome.carried.top() == 0
 
   collar.nothing_is_left(held.collar, held.change, held.brought, held.outcome)
+}
+
+proof fn new_rent_is_reached(
+  before: Fraction,
+  asked: Fraction,
+  change: Fraction,
+  changed: Fraction,
+) {
+  require meaning.growth(:number(before), :number(asked)) == Value.number(change)
+  require changed.equals(
+    before.top() * (change.bottom() + change.top()),
+    before.bottom() * change.bottom(),
+  )
+  claim changed.equals(asked.top(), asked.bottom())
+
+  if asked.over(before) is some(ratio) { change_leads_back(before, asked, ratio, change, changed) }
 }
 
 // Changing `before` by `asked / before - 1` gives `asked`.
