@@ -111,7 +111,7 @@ indices grows much faster, since each review adds a fraction with a new denomina
 | The same with yearly reviews | 999 | 5 s, and 700 MB |
 | Yearly reviews on a 12-month average, at 2.80373831775701% | 999 | 4 s |
 | Yearly reviews on two indices, both at such pasted rates, carrying excess | 250 | 1 s |
-| The same | 999 | 100 s, and 5 GB |
+| The same, with `--csv` | 999 | 100 s, and 5 GB |
 
 To avoid a long wait, give rates with a decimal or two, or stop sooner with `--until`. If the lease
 rounds its change, as in `change round(growth(from before to now) to 0.1% half up)`, write that,
@@ -158,7 +158,6 @@ Proved:
   working lists every figure that was used is only tested.
 - **Rebasing.** No review's working has figures, or estimates' starting figures, from both sides of a
   rebasing. The check rejects just those that do, and never for a rebasing that comes after the review.
-  It picks the earliest published, and then the earliest month.
 - **Rows.** No row of figures overwrites another. A row is refused as a duplicate exactly when an
   earlier one has the same index, month and publication date. In any order, the same rows give a month
   the same publications. That the whole output is then the same is only tested.
@@ -191,9 +190,9 @@ Proved:
 - **Amounts.** Each payment is its days' exact share of its period's rent, rounded once as the lease
   says, and is due on the day that LANGUAGE.md gives.
 - **Rejections.** A lease that has been read is rejected only if a review has a formula with no value
-  (as with a late or missing figure, or a division by zero), mixes bases, is a `new rent` that says nothing about
-  the balance that it meets, has a floor above its cap, or would leave no rent or one of more than
-  100 digits.
+  (as with a late or missing figure, or a division by zero), mixes bases, is a `new rent` that says
+  nothing about the balance that it meets, has a floor above its cap, or would leave no rent or one of
+  more than 100 digits.
 - **Output.** Nothing goes to standard output until the whole schedule has been built.
 
 The rules on limits and excess are about percentages, and not about the rent that results. Rounding
@@ -203,6 +202,8 @@ Only tested:
 - Reading the command line, assumptions, leases and figures, and passing them to the proved code.
   That includes operator precedence, the kinds of value, the dates in a series of reviews, and which
   payment days a lease's words give.
+- Picking the figures out of a review's working, for the warnings and the check on rebasing, and which
+  of several rebasings is named.
 - That fractions are in lowest terms. Comparing a figure with its last use relies on that, so that
   105.0 is the same as 105.
 - Finding a date's month and moving a month, which the proofs leave to Stet's library.
@@ -211,12 +212,12 @@ Only tested:
   as firm or forecast, and each error's words and place.
 - That a run finishes, and doesn't crash.
 
-test/model.py compares the CSV, every warning and line of the working, and each rejection with a separate
-day-by-day model on 1,600 random leases. They have up to four clauses, random formulas and every way
-of giving payment days. It does the same for 600 more whose figures stop early, most with `--assume`,
-and checks that their firm part is the same at other rates, and with no assumption. For 400 more with
-revisions, and 800 with rebasings, it also checks that shuffling the rows changes nothing, and that no revision alters an
-earlier review.
+test/model.py compares the CSV, every warning and line of the working, and each rejection with a
+separate day-by-day model on 1,600 random leases. They have up to four clauses, random formulas and
+every way of giving payment days. It does the same for 600 more whose figures stop early, most with
+`--assume`, and checks that their firm part is the same at other rates, and with no assumption. For 400
+more with revisions, and 800 with rebasings, it also checks that shuffling the rows changes nothing, and
+that no revision alters an earlier review.
 test/long_lease.py runs a 999-year lease and forecasts it, which each take about a second.
 test/slow_forecasts.py puts time limits on ten leases whose fractions grow very long.
 
