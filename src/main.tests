@@ -1,76 +1,109 @@
 // These tests run the real main on a simulated machine.
 import server/scenarios { CommandResult, run_command, start_command, write_file }
 
-const shop_lease: [u8] = embed "../examples/shop.lease"
-const shop_figures: [u8] = embed "../examples/figures.csv"
-const shop_schedule: [u8] = embed "../examples/shop.txt"
-
-fn as_text(bytes: [u8]) -> Text { bytes.utf8() else panic("the examples are text") }
-
-fn with_examples(scene: fn()) {
-  files: [(Str, [u8])] = [("shop.lease", shop_lease), ("figures.csv", shop_figures)]
+// Runs the scene on a machine that has this lease in a.lease, and these figures in f.csv.
+fn with_files(source: Str, figures_csv: Str, scene: fn()) {
+  files: [(Str, [u8])] = [("a.lease", source.bytes), ("f.csv", figures_csv.bytes)]
   scenarios.run(main, autostart: false, files: files, scene)
+}
+
+// Runs one command on this lease and these figures.
+fn run_lease(source: Str, figures_csv: Str, options: Str = "") -> CommandResult {
+  var ended: CommandResult? = none
+  with_files(source, figures_csv, () => { ended = run_command("a.lease f.csv {options}") })
+  ended else panic("the scene has run")
+}
+
+const no_figures = "index,month,value,published\n"
+
+fn opening_lines(
+  term: Str,
+  rent: Str = "10,000 per year",
+  payable: Str = "yearly in advance",
+) -> Text {
+  """
+    term {term}
+    rent {rent}
+    payable {payable}
+    round payments to 0.01 half up
+
+    """
+}
+
+// A clause that changes the rent as RPI has changed since the last review.
+fn rpi_clause(dates: Str, limits: Str = "") -> Text {
+  """
+    review {dates}
+      change growth(from RPI[previous_month - 2 months] to RPI[review_month - 2 months]) {limits}
+      round rent to 0.01 half up
+    end
+
+    """
+}
+
+// A lease from May 2021 to that year's April, which follows RPI each May.
+fn rpi_lease_until(year: Int, limits: Str = "") -> Text {
+  opening_lines("2021-05-01 to {year}-04-30") + rpi_clause("every year from 2022-05-01", limits)
 }
 
 fn rejection(message: Str) -> CommandResult {
   CommandResult { exit_code: 1, stderr: "rent-review: {message}\n" }
 }
 
-test "the example's schedule" with scenarios {
-  with_examples(() => {
-    expect run_command("shop.lease figures.csv") == CommandResult { stdout: as_text(shop_schedule) }
+const shop_lease: Str = embed "../examples/shop.lease"
+const shop_figures: Str = embed "../examples/figures.csv"
+const shop_schedule: Str = embed "../examples/shop.txt"
 
-    write_file("windows.lease", "\u{feff}{as_text(shop_lease).replace("\n", "\r\n")}")
-    expect run_command("windows.lease figures.csv")
-      == CommandResult { stdout: as_text(shop_schedule) }
+test "the example's schedule" with scenarios {
+  with_files(shop_lease, shop_figures, () => {
+    expect run_command("a.lease f.csv") == CommandResult { stdout: shop_schedule }
+
+    write_file("windows.lease", "\u{feff}{shop_lease.replace("\n", "\r\n")}")
+    expect run_command("windows.lease f.csv") == CommandResult { stdout: shop_schedule }
   })
 }
 
 test "a late figure is named with both dates, and nothing is printed" with scenarios {
-  with_examples(() => {
-    write_file(
-      "late.lease",
-      as_text(shop_lease).replace("review_month - lag", "review_month - 1 month"),
-    )
-    expect run_command("late.lease figures.csv") == rejection(
+  with_files(shop_lease, shop_figures, () => {
+    write_file("late.lease", shop_lease.replace("review_month - lag", "review_month - 1 month"))
+    expect run_command("late.lease f.csv") == rejection(
       "late.lease:10:60: the review on 2022-05-01 needs RPI for 2022-04, which wasn't published until 2022-05-18"
     )
   })
 }
 
 test "a mistake is reported with its file and line" with scenarios {
-  with_examples(() => {
-    write_file("bad.lease", as_text(shop_lease).replace("cap 5%", "cap 5"))
-    expect run_command("bad.lease figures.csv")
+  with_files(shop_lease, shop_figures, () => {
+    write_file("bad.lease", shop_lease.replace("cap 5%", "cap 5"))
+    expect run_command("bad.lease f.csv")
       == rejection("bad.lease:13:7: 'cap' needs a percentage, but this is a number")
 
-    write_file("bad.csv", as_text(shop_figures).replace("321.0", ""))
-    expect run_command("shop.lease bad.csv") == rejection(
+    write_file("bad.csv", shop_figures.replace("321.0", ""))
+    expect run_command("a.lease bad.csv") == rejection(
       "bad.csv:3: in the value column, expected a number above zero such as 290.6, but found ''"
     )
-    expect run_command("shop.lease") == rejection(
-      "shop.lease:10:31: the review on 2022-05-01 needs RPI for 2021-03, but there are no figures for RPI"
+    expect run_command("a.lease") == rejection(
+      "a.lease:10:31: the review on 2022-05-01 needs RPI for 2021-03, but there are no figures for RPI"
     )
   })
 }
 
 test "--until stops before the reviews whose figures don't exist yet" with scenarios {
-  with_examples(() => {
-    write_file("early.csv", as_text(shop_figures).cut_text("RPI,2023").0)
-    expect run_command("shop.lease early.csv --until 2023-05-01").stderr
+  with_files(shop_lease, shop_figures, () => {
+    write_file("early.csv", shop_figures.cut_text("RPI,2023").0)
+    expect run_command("a.lease early.csv --until 2023-05-01").stderr
       .contains("needs RPI for 2023-03")
 
-    shown = run_command("shop.lease early.csv --until 2023-03-25").stdout
+    shown = run_command("a.lease early.csv --until 2023-03-25").stdout
     expect shown.contains("\nShown only until 2023-04-30\n") and not shown.contains("Review 2")
     expect shown.ends_with(
       "12,600.00 x 37/91 days\n  Total                                          98,400.00\n"
     )
-    expect run_command("shop.lease --until 2021-05-01").stdout
-      .contains("Shown only until 2021-06-23")
+    expect run_command("a.lease --until 2021-05-01").stdout.contains("Shown only until 2021-06-23")
 
-    expect run_command("shop.lease figures.csv --until {each("2025-04-30", "9999-12-31")}")
-      == CommandResult { stdout: as_text(shop_schedule) }
-    expect run_command("shop.lease --until 2021-04-30") == CommandResult {
+    expect run_command("a.lease f.csv --until {each("2025-04-30", "9999-12-31")}")
+      == CommandResult { stdout: shop_schedule }
+    expect run_command("a.lease --until 2021-04-30") == CommandResult {
       exit_code: 2,
       stderr: "rent-review: --until 2021-04-30 is before the term starts on 2021-05-01\n",
     }
@@ -85,8 +118,8 @@ test "--csv prints just the payments" with scenarios {
 
     """
 
-  with_examples(() => {
-    expect run_command("shop.lease --csv --until 2021-07-01") == CommandResult { stdout }
+  with_files(shop_lease, shop_figures, () => {
+    expect run_command("a.lease --csv --until 2021-07-01") == CommandResult { stdout }
   })
 }
 
@@ -100,20 +133,9 @@ const one_rise = """
   RPI,2024-11,110,2024-12-18
   """
 
-// The four lines that open a lease, from 2021 to the end of that year.
-fn opening_until(year: Int, rent: Str = "10,000") -> Text {
-  """
-    term 2021-01-01 to {year}-12-31
-    rent {rent} per year
-    payable yearly in advance
-    round payments to 0.01 half up
-
-    """
-}
-
 // The first clause carries 6 points into the second, which has these statements.
 fn carrying_into(statements: Str) -> Text {
-  opening_until(2025) + """
+  opening_lines("2021-01-01 to 2025-12-31") + """
     review "Index" on 2022-01-01, 2024-01-01, 2025-01-01
       change growth(from RPI[previous_month - 2 months] to RPI[review_month - 2 months])
       cap 4%
@@ -129,11 +151,6 @@ fn carrying_into(statements: Str) -> Text {
 
 const catch_up = "new rent start_rent * RPI[review_month - 2 months] / RPI[2020-11]"
 
-fn with_lease(source: Str, scene: fn()) {
-  files: [(Str, [u8])] = [("a.lease", source.bytes), ("f.csv", one_rise.bytes)]
-  scenarios.run(main, autostart: false, files: files, scene)
-}
-
 // Gives the last column of the CSV.
 fn amounts(options: Str = "") -> Text {
   ended = run_command("a.lease f.csv --csv {options}")
@@ -142,7 +159,7 @@ fn amounts(options: Str = "") -> Text {
 }
 
 test "a new rent that meets a balance must say what becomes of it" with scenarios {
-  with_lease(carrying_into(catch_up), () => {
+  with_files(carrying_into(catch_up), one_rise, () => {
     expect run_command("a.lease f.csv --csv") == rejection(
       "a.lease:11:1: the review on 2023-01-01 sets a new rent while 6% of excess is carried; add 'clear excess' to drop it, or 'keep excess' to leave it for later reviews"
     )
@@ -151,7 +168,7 @@ test "a new rent that meets a balance must say what becomes of it" with scenario
 }
 
 test "'clear excess' lets a rent catch up, and then stay flat" with scenarios {
-  with_lease(carrying_into("{catch_up} clear excess"), () => {
+  with_files(carrying_into("{catch_up} clear excess"), one_rise, () => {
     expect amounts() == "10000.00 10400.00 11000.00 11000.00 11000.00"
     expect run_command("a.lease f.csv").stdout.contains("""
         Change      5.769230…% on 10,400.00
@@ -165,7 +182,7 @@ test "'clear excess' lets a rent catch up, and then stay flat" with scenarios {
 }
 
 test "'keep excess' takes the balance past a fixed step" with scenarios {
-  with_lease(carrying_into("new rent rent + 500 keep excess"), () => {
+  with_files(carrying_into("new rent rent + 500 keep excess"), one_rise, () => {
     expect amounts() == "10000.00 10400.00 10900.00 11336.00 11562.72"
     expect run_command("a.lease f.csv").stdout
       .contains("Excess      6% brought forward, 0% used, 6% carried forward")
@@ -174,14 +191,12 @@ test "'keep excess' takes the balance past a fixed step" with scenarios {
 
 test "a second statement about excess is rejected at its place" with scenarios {
   source = carrying_into("{catch_up} keep excess").replace("forward", "forward\n  clear excess")
-  with_lease(source, () => {
-    expect run_command("a.lease f.csv")
-      == rejection("a.lease:9:3: this review already has 'carry excess forward'")
-  })
+  expect run_lease(source, one_rise)
+    == rejection("a.lease:9:3: this review already has 'carry excess forward'")
 }
 
 test "a change can clear excess too, and uses none of it" with scenarios {
-  source = opening_until(2025) + """
+  source = opening_lines("2021-01-01 to 2025-12-31") + """
     let clear = 10%
     let keep = 1%
     review on 2022-01-01, 2025-01-01
@@ -192,13 +207,13 @@ test "a change can clear excess too, and uses none of it" with scenarios {
     review on 2024-01-01 new rent 12,000 round rent to 0.01 half up end
     """
 
-  with_lease(source, () => {
+  with_files(source, no_figures, () => {
     expect amounts() == "10000.00 10400.00 10504.00 12000.00 12120.00"
   })
 }
 
 test "the working warns when rounding takes a rent past a limit" with scenarios {
-  source = opening_until(2024, "10,040") + """
+  source = opening_lines("2021-01-01 to 2024-12-31", rent: "10,040 per year") + """
     review on 2022-01-01, 2023-01-01
       change if review_number = 1 then 0.05% else 10%
       floor 0% cap 3.5% round rent to 100 half up
@@ -206,7 +221,7 @@ test "the working warns when rounding takes a rent past a limit" with scenarios 
     review on 2024-01-01 change 10% cap 3.3333% round rent to 0.01 up end
     """
 
-  with_lease(source, () => {
+  with_files(source, no_figures, () => {
     expect amounts() == "10040.00 10000.00 10400.00 10746.67"
 
     ended = run_command("a.lease")
@@ -237,14 +252,14 @@ test "the working warns when rounding takes a rent past a limit" with scenarios 
 }
 
 test "a clause that keeps squaring the rent is rejected" with scenarios {
-  source = opening_until(2060) + """
+  source = opening_lines("2021-01-01 to 2060-12-31") + """
     review every year from 2022-01-01
       change growth(from start_rent to rent) + 3%
       round rent to 0.01 half up
     end
     """
 
-  with_lease(source, () => {
+  with_files(source, no_figures, () => {
     expect run_command("a.lease --until 2033-12-31").exit_code == 0
     expect run_command("a.lease {each("--until 2034-01-01", "")}") == rejection(
       "a.lease:5:1: the review on 2034-01-01 gives a rent with more than 100 digits before the point"
@@ -253,8 +268,8 @@ test "a clause that keeps squaring the rent is rejected" with scenarios {
 }
 
 test "a wrong command line or an unreadable file" with scenarios {
-  with_examples(() => {
-    expect run_command("shop.lease x")
+  with_files(shop_lease, shop_figures, () => {
+    expect run_command("a.lease x")
       == CommandResult { exit_code: 2, stderr: "rent-review: \"x\": no such file or folder\n" }
     expect run_command("").exit_code == 2
     expect run_command("--help").stdout.contains("usage")
@@ -262,35 +277,28 @@ test "a wrong command line or an unreadable file" with scenarios {
 }
 
 test "a reader that goes away ends the tool with 141" with scenarios {
-  with_examples(() => {
-    process = start_command("shop.lease figures.csv")
+  with_files(shop_lease, shop_figures, () => {
+    process = start_command("a.lease f.csv")
     process.close_output()
     expect process.wait_for_exit(1m) == 141
   })
 }
 
-// Runs one command on this lease and these figures.
-fn expect_run(source: Str, figures_csv: Str, options: Str, expected: CommandResult) {
-  files: [(Str, [u8])] = [("a.lease", source.bytes), ("f.csv", figures_csv.bytes)]
-  scenarios.run(main, autostart: false, files: files, () => {
-    expect run_command("a.lease f.csv {options}") == expected
-  })
-}
-
-const running_lease = """
-  lease "Unit 4"
-  term 2023-05-01 to 2028-04-30
-  rent 48,000 per year
-  payable yearly in advance from 1 January
-  round payments to 0.01 half up
-  review "Clause 5.2" every year from 2024-05-01
-    change growth(from RPI[previous_month - 2 months] to RPI[review_month - 2 months])
-    floor 1%
-    cap 5%
-    carry excess forward
-    round rent to 1 half up
-  end
-  """
+const running_lease = "lease \"Unit 4\"\n"
+  + opening_lines(
+    "2023-05-01 to 2028-04-30",
+    rent: "48,000 per year",
+    payable: "yearly in advance from 1 January",
+  )
+  + """
+    review "Clause 5.2" every year from 2024-05-01
+      change growth(from RPI[previous_month - 2 months] to RPI[review_month - 2 months])
+      floor 1%
+      cap 5%
+      carry excess forward
+      round rent to 1 half up
+    end
+    """
 
 const to_march_2024 = """
   index,month,value,published
@@ -365,15 +373,15 @@ test "--assume forecasts a running lease, and carries its excess into the foreca
 
     """
 
-  expect_run(running_lease, to_march_2024, "--assume RPI=4%,3%", CommandResult { stdout })
+  expect run_lease(running_lease, to_march_2024, "--assume RPI=4%,3%") == CommandResult { stdout }
 }
 
 test "with --assume, the CSV gives each payment's status" with scenarios {
-  source = """
-    term 2024-01-15 to 2026-01-14
-    rent 12,000 per year
-    payable half yearly in arrears
-    round payments to 0.01 half up
+  source = opening_lines(
+    "2024-01-15 to 2026-01-14",
+    rent: "12,000 per year",
+    payable: "half yearly in arrears",
+  ) + """
     review on 2025-05-15
       new rent start_rent * RPI[2025-04] / RPI[2024-01]
       round rent to 0.01 half up
@@ -401,18 +409,13 @@ test "with --assume, the CSV gives each payment's status" with scenarios {
 
     """
 
-  expect_run(source, figures_csv, "--assume RPI=6% --assume CPI-U=0%,-2% --csv", CommandResult {
-    stdout,
-  })
+  expect run_lease(source, figures_csv, "--assume RPI=6% --assume CPI-U=0%,-2% --csv")
+    == CommandResult { stdout }
 }
 
 test "a forecast has caps and warnings, and goes on through a review that uses no index"
     with scenarios {
-  source = """
-    term 2024-01-01 to 2028-12-31
-    rent 10,000 per year
-    payable yearly in advance
-    round payments to 0.01 half up
+  source = opening_lines("2024-01-01 to 2028-12-31") + """
     review on 2027-01-01
       new rent start_rent * CPI[review_month - 3 months] / CPI[2023-10]
       cap 7.5%
@@ -465,15 +468,11 @@ test "a forecast has caps and warnings, and goes on through a review that uses n
 
     """
 
-  expect_run(source, figures_csv, "--assume CPI=2.55%", CommandResult { stdout })
+  expect run_lease(source, figures_csv, "--assume CPI=2.55%") == CommandResult { stdout }
 }
 
 test "assumptions are listed even if no review reaches an estimate" with scenarios {
-  source = """
-    term 2024-01-01 to 2027-12-31
-    rent 10,000 per year
-    payable yearly in advance
-    round payments to 0.01 half up
+  source = opening_lines("2024-01-01 to 2027-12-31") + """
     review every year from 2025-01-01
       change if review_number = 1 then 2% else growth(from RPI[previous_month - 3 months] to RPI[review_month - 3 months])
       round rent to 1 half up
@@ -507,20 +506,15 @@ test "assumptions are listed even if no review reaches an estimate" with scenari
 
     """
 
-  expect_run(
+  expect run_lease(
     source,
     figures_csv,
     "--assume RPI=3% --assume CPI=4%,0%,-0.5% --until 2025-12-31",
-    CommandResult { stdout },
-  )
+  ) == CommandResult { stdout }
 }
 
 test "an estimate that's expected after its review is named with both dates" with scenarios {
-  source = """
-    term 2023-02-28 to 2025-02-27
-    rent 10,000 per year
-    payable yearly in advance
-    round payments to 0.01 half up
+  source = opening_lines("2023-02-28 to 2025-02-27") + """
     review on 2024-02-28
       change growth(from CPI[2023-01] to CPI[2024-01])
       round rent to 1 half up
@@ -533,13 +527,8 @@ test "an estimate that's expected after its review is named with both dates" wit
     CPI,2023-12,125,2024-01-31
     """
 
-  expect_run(
-    source,
-    figures_csv,
-    "--assume CPI=3%",
-    rejection(
-      "a.lease:6:38: the review on 2024-02-28 needs CPI for 2024-01, which isn't expected until 2024-02-29"
-    ),
+  expect run_lease(source, figures_csv, "--assume CPI=3%") == rejection(
+    "a.lease:6:38: the review on 2024-02-28 needs CPI for 2024-01, which isn't expected until 2024-02-29"
   )
 }
 
@@ -549,12 +538,11 @@ test "--assume doesn't fill a gap, or replace a late figure" with scenarios {
     ("2024-03,327.0,2024-05-02", "wasn't published until 2024-05-02"),
   )
 
-  expect_run(
+  expect run_lease(
     running_lease,
     to_march_2024.replace("2024-03,327.0,2024-04-17", row),
     "--assume RPI=3%",
-    rejection("a.lease:7:56: the review on 2024-05-01 needs RPI for 2024-03, which {reason}"),
-  )
+  ) == rejection("a.lease:7:56: the review on 2024-05-01 needs RPI for 2024-03, which {reason}")
 }
 
 test "a wrong --assume is quoted" with scenarios {
@@ -566,27 +554,16 @@ test "a wrong --assume is quoted" with scenarios {
   )
 
   expected = CommandResult { exit_code: 2, stderr: "rent-review: --assume {message}\n" }
-  expect_run(running_lease, to_march_2024, "--assume {values}", expected)
+  expect run_lease(running_lease, to_march_2024, "--assume {values}") == expected
 }
 
 test "--assume needs a figures file, and adds the status even if all is firm" with scenarios {
-  with_examples(() => {
-    expect run_command("shop.lease --assume RPI=3%").exit_code == 2
-    expect run_command("shop.lease figures.csv --assume RPI=3% --csv --until 2021-05-01").stdout
+  with_files(shop_lease, shop_figures, () => {
+    expect run_command("a.lease --assume RPI=3%").exit_code == 2
+    expect run_command("a.lease f.csv --assume RPI=3% --csv --until 2021-05-01").stdout
       == "due,from,to,days,days_in_period,rent,amount,status\n2021-05-01,2021-05-01,2021-06-23,54,91,48000.00,7120.88,firm\n"
   })
 }
-
-const one_review = """
-  term 2021-05-01 to 2023-04-30
-  rent 10,000 per year
-  payable yearly in advance
-  round payments to 0.01 half up
-  review on 2022-05-01
-    change growth(from RPI[previous_month - 2 months] to RPI[review_month - 2 months])
-    round rent to 0.01 half up
-  end
-  """
 
 test "a revision is shown with the value that it replaced" with scenarios {
   figures_csv = """
@@ -615,7 +592,7 @@ test "a revision is shown with the value that it replaced" with scenarios {
 
     """
 
-  expect_run(one_review, figures_csv, "", CommandResult { stdout })
+  expect run_lease(rpi_lease_until(2023), figures_csv) == CommandResult { stdout }
 }
 
 test "the value replaced is the one published just before, even if it's equal" with scenarios {
@@ -647,23 +624,11 @@ test "the value replaced is the one published just before, even if it's equal" w
 
     """
 
-  expect_run(one_review, figures_csv, "", CommandResult { stdout })
+  expect run_lease(rpi_lease_until(2023), figures_csv) == CommandResult { stdout }
 }
 
 test "revisions feed the cap and the excess, and the CSV keeps its columns" with scenarios {
-  source = """
-    term 2021-05-01 to 2024-04-30
-    rent 10,000 per year
-    payable yearly in advance
-    round payments to 0.01 half up
-    review every year from 2022-05-01
-      change growth(from RPI[previous_month - 2 months] to RPI[review_month - 2 months])
-      cap 5%
-      carry excess forward
-      round rent to 0.01 half up
-    end
-    """
-
+  source = rpi_lease_until(2024, "cap 5% carry excess forward")
   figures_csv = """
     index,month,value,published
     RPI,2021-03,100,2021-04-21
@@ -682,7 +647,7 @@ test "revisions feed the cap and the excess, and the CSV keeps its columns" with
 
     """
 
-  expect_run(source, figures_csv, "--csv", CommandResult { stdout })
+  expect run_lease(source, figures_csv, "--csv") == CommandResult { stdout }
 }
 
 test "a repeated publication is refused at its second row" with scenarios {
@@ -694,12 +659,8 @@ test "a repeated publication is refused at its second row" with scenarios {
     RPI,2022-03,321,2022-04-13
     """
 
-  expect_run(
-    one_review,
-    figures_csv,
-    "",
-    rejection("f.csv:5: RPI for 2022-03 is given twice with the publication date 2022-04-13"),
-  )
+  expect run_lease(rpi_lease_until(2023), figures_csv)
+    == rejection("f.csv:5: RPI for 2022-03 is given twice with the publication date 2022-04-13")
 }
 
 test "a row is checked even if a revision replaces it" with scenarios {
@@ -710,22 +671,13 @@ test "a row is checked even if a revision replaces it" with scenarios {
     RPI,2022-03,0,2022-04-13
     """
 
-  expect_run(
-    one_review,
-    figures_csv,
-    "",
-    rejection(
-      "f.csv:4: in the value column, expected a number above zero such as 290.6, but found '0'"
-    ),
+  expect run_lease(rpi_lease_until(2023), figures_csv) == rejection(
+    "f.csv:4: in the value column, expected a number above zero such as 290.6, but found '0'"
   )
 }
 
 test "an estimate starts from a revision, and is expected by the first publication" with scenarios {
-  source = """
-    term 2021-05-01 to 2024-04-30
-    rent 10,000 per year
-    payable yearly in advance
-    round payments to 0.01 half up
+  source = opening_lines("2021-05-01 to 2024-04-30") + """
     review on 2023-04-20
       change growth(from RPI[2022-03] to RPI[2023-03])
       round rent to 0.01 half up
@@ -766,7 +718,7 @@ test "an estimate starts from a revision, and is expected by the first publicati
 
     """
 
-  expect_run(source, figures_csv, "--assume RPI=4%", CommandResult { stdout })
+  expect run_lease(source, figures_csv, "--assume RPI=4%") == CommandResult { stdout }
 }
 
 test "a revision is used only by the reviews on or after its date" with scenarios {
@@ -778,27 +730,19 @@ test "a revision is used only by the reviews on or after its date" with scenario
     RPI,2024-03,320,2026-05-01
     """
 
-  with_lease(running_lease, () => {
-    write_file("f.csv", figures_csv)
-    shown = run_command("a.lease f.csv --assume RPI=2% --until 2026-05-01").stdout
-    expect shown.lines().filter(line => line.contains("RPI for") or line.contains("New rent")) == [
-      "  Figure    RPI for 2023-03 = 300, published 2023-04-19",
-      "  Figure    RPI for 2024-03 = 309, published 2024-04-17",
-      "  New rent  49,440.00 per year, rounded to 1 half up",
-      "  Figure    RPI for 2024-03 = 310, published 2024-05-02, revised from 309",
-      "  Estimate  RPI for 2025-03 = 316.2, from 310 for 2024-03, expected 2025-04-17",
-      "  New rent  50,429.00 per year, rounded to 1 half up",
-      "  Warning   RPI for 2024-03 is now 310, but the review on 2024-05-01 used 309",
-      "  Estimate  RPI for 2025-03 = 326.4, from 320 for 2024-03, expected 2025-04-17",
-      "  Estimate  RPI for 2026-03 = 332.928, from 320 for 2024-03, expected 2026-04-17",
-      "  New rent  51,438.00 per year, rounded to 1 half up",
-    ]
-  })
-}
-
-// The README's usual clause, held each May until that year.
-fn yearly_until(year: Int) -> Text {
-  one_review.replace("2023-04-30", "{year}-04-30").replace("review on", "review every year from")
+  shown = run_lease(running_lease, figures_csv, "--assume RPI=2% --until 2026-05-01").stdout
+  expect shown.lines().filter(line => line.contains("RPI for") or line.contains("New rent")) == [
+    "  Figure    RPI for 2023-03 = 300, published 2023-04-19",
+    "  Figure    RPI for 2024-03 = 309, published 2024-04-17",
+    "  New rent  49,440.00 per year, rounded to 1 half up",
+    "  Figure    RPI for 2024-03 = 310, published 2024-05-02, revised from 309",
+    "  Estimate  RPI for 2025-03 = 316.2, from 310 for 2024-03, expected 2025-04-17",
+    "  New rent  50,429.00 per year, rounded to 1 half up",
+    "  Warning   RPI for 2024-03 is now 310, but the review on 2024-05-01 used 309",
+    "  Estimate  RPI for 2025-03 = 326.4, from 320 for 2024-03, expected 2025-04-17",
+    "  Estimate  RPI for 2026-03 = 332.928, from 320 for 2024-03, expected 2026-04-17",
+    "  New rent  51,438.00 per year, rounded to 1 half up",
+  ]
 }
 
 const revised_between_reviews = """
@@ -839,7 +783,7 @@ test "a review warns if a figure has changed since it was last used" with scenar
 
     """
 
-  expect_run(yearly_until(2024), revised_between_reviews, "", CommandResult { stdout })
+  expect run_lease(rpi_lease_until(2024), revised_between_reviews) == CommandResult { stdout }
 }
 
 test "with --csv, a changed figure's warning goes to standard error" with scenarios {
@@ -851,18 +795,14 @@ test "with --csv, a changed figure's warning goes to standard error" with scenar
 
     """
 
-  expect_run(yearly_until(2024), revised_between_reviews, "--csv", CommandResult {
+  expect run_lease(rpi_lease_until(2024), revised_between_reviews, "--csv") == CommandResult {
     stdout,
     stderr: "rent-review: warning for the review on 2023-05-01: RPI for 2022-03 is now 108, but the review on 2022-05-01 used 110\n",
-  })
+  }
 }
 
 test "a changed figure is warned of once, and after the rounding" with scenarios {
-  source = """
-    term 2021-05-01 to 2025-04-30
-    rent 10,000 per year
-    payable yearly in advance
-    round payments to 0.01 half up
+  source = opening_lines("2021-05-01 to 2025-04-30") + """
     review every year from 2022-05-01
       new rent start_rent * RPI[review_month - 2 months] / RPI[2021-03]
       floor 0.5%
@@ -923,11 +863,11 @@ test "a changed figure is warned of once, and after the rounding" with scenarios
 
     """
 
-  expect_run(source, figures_csv, "", CommandResult { stdout })
+  expect run_lease(source, figures_csv) == CommandResult { stdout }
 }
 
 test "an estimate's starting figure isn't warned of, and doesn't count as a use" with scenarios {
-  source = opening_until(2025) + """
+  source = opening_lines("2021-01-01 to 2025-12-31") + """
     review on 2022-01-01, 2025-01-01 new rent 100 * RPI[2020-11] round rent to 1 up end
     review on 2023-01-01, 2024-01-01 new rent 100 * RPI[2021-11] round rent to 1 up end
     """
@@ -939,21 +879,13 @@ test "an estimate's starting figure isn't warned of, and doesn't count as a use"
     RPI,2020-11,100.0000002,2023-06-01
     """
 
-  with_lease(source, () => {
-    write_file("f.csv", figures_csv)
-    expect run_command("a.lease f.csv --assume RPI=2% --csv").stderr
-      == "rent-review: warning for the review on 2025-01-01: RPI for 2020-11 is now 100.000000…, but the review on 2022-01-01 used 100.000000…\n"
-  })
+  expect run_lease(source, figures_csv, "--assume RPI=2% --csv").stderr
+    == "rent-review: warning for the review on 2025-01-01: RPI for 2020-11 is now 100.000000…, but the review on 2022-01-01 used 100.000000…\n"
 }
 
 test "a rejected lease gives its reason, and no warning" with scenarios {
-  expect_run(
-    yearly_until(2025),
-    revised_between_reviews,
-    "--csv",
-    rejection(
-      "a.lease:6:56: the review on 2024-05-01 needs RPI for 2024-03, which isn't among the figures; add it, or stop earlier with --until, or forecast with --assume"
-    ),
+  expect run_lease(rpi_lease_until(2025), revised_between_reviews, "--csv") == rejection(
+    "a.lease:6:56: the review on 2024-05-01 needs RPI for 2024-03, which isn't among the figures; add it, or stop earlier with --until, or forecast with --assume"
   )
 }
 
@@ -966,13 +898,8 @@ const half_rebased = """
   """
 
 test "a review that mixes figures from before and after a rebasing is rejected" with scenarios {
-  expect_run(
-    yearly_until(2023),
-    half_rebased,
-    each("", "--csv"),
-    rejection(
-      "a.lease:5:1: the review on 2022-05-01 uses figures from before and after RPI was rebased on 2022-04-25, when its value for 2022-03 was revised from 110 to 55; add the older figures on the new base, with that publication date"
-    ),
+  expect run_lease(rpi_lease_until(2023), half_rebased, each("", "--csv")) == rejection(
+    "a.lease:5:1: the review on 2022-05-01 uses figures from before and after RPI was rebased on 2022-04-25, when its value for 2022-03 was revised from 110 to 55; add the older figures on the new base, with that publication date"
   )
 }
 
@@ -1014,7 +941,7 @@ test "a rebasing is accepted if each review keeps to one side of it" with scenar
 
     """
 
-  expect_run(yearly_until(2024), figures_csv, "", CommandResult { stdout })
+  expect run_lease(rpi_lease_until(2024), figures_csv) == CommandResult { stdout }
 }
 
 test "a revision under a mistyped name is refused, and not ignored" with scenarios {
@@ -1026,12 +953,7 @@ test "a revision under a mistyped name is refused, and not ignored" with scenari
     {name},2022-03,108,2022-04-25
     """
 
-  expect_run(
-    yearly_until(2023),
-    figures_csv,
-    "",
-    rejection(
-      "f.csv:4: the index '{name}' differs from the earlier 'RPI' only in capitals, spaces or no-break spaces"
-    ),
+  expect run_lease(rpi_lease_until(2023), figures_csv) == rejection(
+    "f.csv:4: the index '{name}' differs from the earlier 'RPI' only in capitals, spaces or no-break spaces"
   )
 }
