@@ -1,7 +1,10 @@
 // The example, the options, and how the command reports what goes wrong.
 import server/scenarios { CommandResult, run_command, start_command, write_file }
-import /src/main { rejection, with_files }
-import ./samples { no_figures, opening_lines, shop_figures, shop_lease, shop_schedule }
+import /src/main { rejection, run_lease, with_files }
+import ./samples {
+  no_figures, opening_lines, rpi_clause, no_figures, opening_lines, shop_figures, shop_lease,
+  shop_schedule,
+}
 
 test "the example's schedule" with scenarios {
   with_files(shop_lease, shop_figures, () => {
@@ -44,6 +47,64 @@ test "--csv prints just the payments" with scenarios {
 
   with_files(shop_lease, shop_figures, () => {
     expect run_command("a.lease --csv --until 2021-07-01") == CommandResult { stdout }
+  })
+}
+
+test "a spreadsheet's figures are read, and part periods in arrears fall due together"
+    with scenarios {
+  source = opening_lines(
+    "2023-02-10 to 2023-11-15",
+    rent: "1,000 per month",
+    payable: "quarterly in arrears on 25 March, 24 June, 29 September, 25 December",
+    rounding: "0.05 down",
+  ) + rpi_clause("on 2023-08-01")
+
+  figures_csv = """
+    \u{feff}Published, Index ,Note,Month,Value\r
+    2023-01-18, RPI ,"base, agreed",2022-12,200\r
+    ,,,,\r
+    2023-07-19,RPI,,2023-06,209\r
+
+    """
+
+  stdout = """
+    due,from,to,days,days_in_period,rent,amount
+    2023-03-24,2023-02-10,2023-03-24,43,90,1000.00,1433.30
+    2023-06-23,2023-03-25,2023-06-23,91,91,1000.00,3000.00
+    2023-09-28,2023-06-24,2023-07-31,38,97,1000.00,1175.25
+    2023-09-28,2023-08-01,2023-09-28,59,97,1045.00,1906.85
+    2023-11-15,2023-09-29,2023-11-15,48,87,1045.00,1729.65
+
+    """
+
+  expect run_lease(source, figures_csv, "--csv") == CommandResult { stdout }
+}
+
+test "payments and reviews keep to the month's end" with scenarios {
+  source = opening_lines(
+    "2023-12-31 to 2024-12-30",
+    rent: "1,000.50 per month",
+    payable: "monthly in advance",
+    rounding: "1 half even",
+  ) + """
+    review every month from 2024-01-31 to 2024-03-31
+      new rent rent + 1
+      round rent to 0.01 half up
+    end
+    """
+
+  stdout = """
+    due,from,to,days,days_in_period,rent,amount
+    2023-12-31,2023-12-31,2024-01-30,31,31,1000.50,1000.00
+    2024-01-31,2024-01-31,2024-02-28,29,29,1001.50,1002.00
+    2024-02-29,2024-02-29,2024-03-30,31,31,1002.50,1002.00
+    2024-03-31,2024-03-31,2024-04-29,30,30,1003.50,1004.00
+    2024-04-30,2024-04-30,2024-05-30,31,31,1003.50,1004.00
+
+    """
+
+  with_files(source, no_figures, () => {
+    expect run_command("a.lease --until 2024-04-30 --csv") == CommandResult { stdout }
   })
 }
 

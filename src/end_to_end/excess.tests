@@ -1,7 +1,70 @@
-// What becomes of carried excess when it meets another clause.
-import server/scenarios { run_command }
+// How excess is carried, and what becomes of it when it meets another clause.
+import server/scenarios { CommandResult, run_command }
 import /src/main { amounts, rejection, run_lease, with_files }
 import ./samples { no_figures, opening_lines }
+
+test "carried excess is used on top of the floor" with scenarios {
+  source = opening_lines("2021-05-01 to 2024-04-30") + """
+    let lag = 2 months
+    review every year from 2022-05-01
+      let rise = round(growth(from RPI[previous_month - lag] to RPI[review_month - lag]) to 0.5% half even)
+      change if rise > -5% then rise else growth(from 100 to RPI[review_month])
+      floor 1%
+      cap min(4%, 5%)
+      carry excess forward
+      round rent to 0.01 half up
+    end
+    """
+
+  figures_csv = """
+    index,month,value,published
+    RPI,2021-03,100,2021-04-15
+    RPI,2022-03,106.25,2022-04-15
+    RPI,2022-05,107,2022-06-15
+    RPI,2023-03,104.125,2023-04-15
+    """
+
+  stdout = """
+    Term: 2021-05-01 to 2024-04-30
+    Starting rent: 10,000.00 per year, payable yearly in advance
+
+    Review 1 on 2022-05-01
+      Value      lag = 2 months
+      Figure     RPI for 2021-03 = 100, published 2021-04-15
+      Figure     RPI for 2022-03 = 106.25, published 2022-04-15
+      Value      rise = round(growth(from RPI[previous_month - lag] to RPI[review_month - lag]) to 0.5% half even) = 6%
+      Condition  rise > -5%: yes
+      Change     if rise > -5% then rise else growth(from 100 to RPI[review_month]) = 6%
+      Floor      1%, not needed
+      Cap        min(4%, 5%) = 4%, exceeded by 2%
+      Excess     0% brought forward, 2% added, 2% carried forward
+      Applied    4%, so 10,000.00 x 104% = 10,400.00
+      New rent   10,400.00 per year, rounded to 0.01 half up
+
+    Review 2 on 2023-05-01
+      Value      lag = 2 months
+      Figure     RPI for 2022-03 = 106.25, published 2022-04-15
+      Figure     RPI for 2023-03 = 104.125, published 2023-04-15
+      Value      rise = round(growth(from RPI[previous_month - lag] to RPI[review_month - lag]) to 0.5% half even) = -2%
+      Condition  rise > -5%: yes
+      Change     if rise > -5% then rise else growth(from 100 to RPI[review_month]) = -2%
+      Floor      1%, so the change is raised to it
+      Cap        min(4%, 5%) = 4%, with 3% of room under it
+      Excess     2% brought forward, 2% used, 0% carried forward
+      Applied    1% + 2% = 3%, so 10,400.00 x 103% = 10,712.00
+      New rent   10,712.00 per year, rounded to 0.01 half up
+
+    Payments, each rounded to 0.01 half up
+      Due         From        To               Rent     Amount  Part period
+      2021-05-01  2021-05-01  2022-04-30  10,000.00  10,000.00
+      2022-05-01  2022-05-01  2023-04-30  10,400.00  10,400.00
+      2023-05-01  2023-05-01  2024-04-30  10,712.00  10,712.00
+      Total                                          31,112.00
+
+    """
+
+  expect run_lease(source, figures_csv) == CommandResult { stdout }
+}
 
 // Prices rise by 10% and then stay flat.
 const one_rise = """

@@ -1,7 +1,7 @@
 // Reviews on an index that has been rebased.
 import server/scenarios { CommandResult }
 import /src/main { rejection, run_lease }
-import ./samples { rpi_lease_until }
+import ./samples { opening_lines, rpi_lease_until }
 
 const half_rebased = """
   index,month,value,published
@@ -56,4 +56,43 @@ test "a rebasing is accepted if each review keeps to one side of it" with scenar
     """
 
   expect run_lease(rpi_lease_until(2024), figures_csv) == CommandResult { stdout }
+}
+
+test "mixed bases are reported first, then unsettled excess, before crossed limits" with scenarios {
+  source = opening_lines("2021-05-01 to 2024-04-30") + """
+    review on 2022-05-01
+      change growth(from RPI[previous_month - 2 months] to RPI[review_month - 2 months])
+      cap 4%
+      carry excess forward
+      round rent to 0.01 half up
+    end
+    review on 2023-05-01
+      new rent start_rent * RPI[2023-03] / RPI[2021-03]
+      floor 3%
+      cap 2%
+      round rent to 0.01 half up
+    end
+    """
+
+  figures_csv = """
+    index,month,value,published
+    RPI,2021-03,100,2021-04-15
+    RPI,2022-03,110,2022-04-15
+    RPI,2023-03,112,2023-04-15
+
+    """
+
+  (last_row, reason) = each(
+    (
+      "RPI,2023-03,56,2023-04-25\n",
+      "uses figures from before and after RPI was rebased on 2023-04-25, when its value for 2023-03 was revised from 112 to 56; add the older figures on the new base, with that publication date",
+    ),
+    (
+      "",
+      "sets a new rent while 6% of excess is carried; add 'clear excess' to drop it, or 'keep excess' to leave it for later reviews",
+    ),
+  )
+
+  expect run_lease(source, figures_csv + last_row)
+    == rejection("a.lease:11:1: the review on 2023-05-01 {reason}")
 }

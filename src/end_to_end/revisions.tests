@@ -1,7 +1,7 @@
 // Which publication a review uses when a figure has been revised.
 import server/scenarios { CommandResult }
 import /src/main { rejection, run_lease }
-import ./samples { opening_lines, rpi_lease_until, running_lease }
+import ./samples { opening_lines, rpi_clause, rpi_lease_until, running_lease }
 
 test "a revision is shown with the value that it replaced" with scenarios {
   figures_csv = """
@@ -82,6 +82,26 @@ test "revisions feed the cap and the excess, and the CSV keeps its columns" with
     2021-05-01,2021-05-01,2022-04-30,365,365,10000.00,10000.00
     2022-05-01,2022-05-01,2023-04-30,365,365,10500.00,10500.00
     2023-05-01,2023-05-01,2024-04-30,366,366,10920.00,10920.00
+
+    """
+
+  expect run_lease(source, figures_csv, "--csv") == CommandResult { stdout }
+}
+
+test "a revision on the review's day counts, and one on the next day doesn't" with scenarios {
+  source = opening_lines("2021-05-01 to 2023-04-30") + rpi_clause("on 2022-05-01")
+  figures_csv = """
+    index,month,value,published
+    RPI,2022-03,54,2022-05-02
+    RPI,2022-03,108,2022-05-01
+    RPI,2022-03,110,2022-04-15
+    RPI,2021-03,100,2021-04-15
+    """
+
+  stdout = """
+    due,from,to,days,days_in_period,rent,amount
+    2021-05-01,2021-05-01,2022-04-30,365,365,10000.00,10000.00
+    2022-05-01,2022-05-01,2023-04-30,365,365,10800.00,10800.00
 
     """
 

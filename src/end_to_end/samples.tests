@@ -10,12 +10,13 @@ pub fn opening_lines(
   term: Str,
   rent: Str = "10,000 per year",
   payable: Str = "yearly in advance",
+  rounding: Str = "0.01 half up",
 ) -> Text {
   """
     term {term}
     rent {rent}
     payable {payable}
-    round payments to 0.01 half up
+    round payments to {rounding}
 
     """
 }

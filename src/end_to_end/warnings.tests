@@ -163,6 +163,118 @@ test "a changed figure is warned of once, and after the rounding" with scenarios
   expect run_lease(source, figures_csv) == CommandResult { stdout }
 }
 
+test "each changed figure is warned of, past a review that didn't use it" with scenarios {
+  source = opening_lines("2021-05-01 to 2025-04-30") + """
+    review on 2022-05-01, 2024-05-01
+      new rent start_rent * RPI[2022-03] / RPI[2021-03]
+      round rent to 0.01 half up
+    end
+    review on 2023-05-01
+      change 0%
+      round rent to 0.01 half up
+    end
+    """
+
+  figures_csv = """
+    index,month,value,published
+    RPI,2021-03,100,2021-04-15
+    RPI,2022-03,110,2022-04-15
+    RPI,2021-03,102,2022-06-15
+    RPI,2022-03,113.322,2022-06-15
+    """
+
+  stdout = """
+    Term: 2021-05-01 to 2025-04-30
+    Starting rent: 10,000.00 per year, payable yearly in advance
+
+    Review 1 on 2022-05-01
+      Figure      RPI for 2022-03 = 110, published 2022-04-15
+      Figure      RPI for 2021-03 = 100, published 2021-04-15
+      Rent asked  start_rent * RPI[2022-03] / RPI[2021-03] = 11,000.00
+      Change      10% on 10,000.00
+      Applied     10%, so 10,000.00 x 110% = 11,000.00
+      New rent    11,000.00 per year, rounded to 0.01 half up
+
+    Review 2 on 2023-05-01
+      Change    0%
+      Applied   0%, so 11,000.00 x 100% = 11,000.00
+      New rent  11,000.00 per year, rounded to 0.01 half up
+
+    Review 3 on 2024-05-01
+      Figure      RPI for 2022-03 = 113.322, published 2022-06-15, revised from 110
+      Figure      RPI for 2021-03 = 102, published 2022-06-15, revised from 100
+      Rent asked  start_rent * RPI[2022-03] / RPI[2021-03] = 11,110.00
+      Change      1% on 11,000.00
+      Applied     1%, so 11,000.00 x 101% = 11,110.00
+      New rent    11,110.00 per year, rounded to 0.01 half up
+      Warning     RPI for 2022-03 is now 113.322, but the review on 2022-05-01 used 110
+      Warning     RPI for 2021-03 is now 102, but the review on 2022-05-01 used 100
+
+    Payments, each rounded to 0.01 half up
+      Due         From        To               Rent     Amount  Part period
+      2021-05-01  2021-05-01  2022-04-30  10,000.00  10,000.00
+      2022-05-01  2022-05-01  2023-04-30  11,000.00  11,000.00
+      2023-05-01  2023-05-01  2024-04-30  11,000.00  11,000.00
+      2024-05-01  2024-05-01  2025-04-30  11,110.00  11,110.00
+      Total                                          43,110.00
+
+    """
+
+  expect run_lease(source, figures_csv) == CommandResult { stdout }
+}
+
+test "an estimate that changes between reviews isn't warned of" with scenarios {
+  source = rpi_lease_until(2025)
+  figures_csv = """
+    index,month,value,published
+    RPI,2021-03,100,2021-04-15
+    RPI,2022-03,110,2022-04-15
+    RPI,2022-03,108,2023-06-15
+    """
+
+  stdout = """
+    Term: 2021-05-01 to 2025-04-30
+    Starting rent: 10,000.00 per year, payable yearly in advance
+    Assumed: RPI changes after 2022-03 by 10% a year
+
+    Review 1 on 2022-05-01
+      Figure    RPI for 2021-03 = 100, published 2021-04-15
+      Figure    RPI for 2022-03 = 110, published 2022-04-15
+      Change    growth(from RPI[previous_month - 2 months] to RPI[review_month - 2 months]) = 10%
+      Applied   10%, so 10,000.00 x 110% = 11,000.00
+      New rent  11,000.00 per year, rounded to 0.01 half up
+
+    Review 2 on 2023-05-01, forecast
+      Figure    RPI for 2022-03 = 110, published 2022-04-15
+      Estimate  RPI for 2023-03 = 121, from 110 for 2022-03, expected 2023-04-15
+      Change    growth(from RPI[previous_month - 2 months] to RPI[review_month - 2 months]) = 10%
+      Applied   10%, so 11,000.00 x 110% = 12,100.00
+      New rent  12,100.00 per year, rounded to 0.01 half up
+
+    Review 3 on 2024-05-01, forecast
+      Estimate  RPI for 2023-03 = 118.8, from 108 for 2022-03, expected 2023-04-15
+      Estimate  RPI for 2024-03 = 130.68, from 108 for 2022-03, expected 2024-04-15
+      Change    growth(from RPI[previous_month - 2 months] to RPI[review_month - 2 months]) = 10%
+      Applied   10%, so 12,100.00 x 110% = 13,310.00
+      New rent  13,310.00 per year, rounded to 0.01 half up
+
+    Payments, each rounded to 0.01 half up
+      Due         From        To               Rent     Amount  Part period
+      2021-05-01  2021-05-01  2022-04-30  10,000.00  10,000.00
+      2022-05-01  2022-05-01  2023-04-30  11,000.00  11,000.00
+      Total                                          21,000.00
+
+    Forecast payments, not to be billed
+      Due         From        To               Rent     Amount  Part period
+      2023-05-01  2023-05-01  2024-04-30  12,100.00  12,100.00
+      2024-05-01  2024-05-01  2025-04-30  13,310.00  13,310.00
+      Total                                          25,410.00
+
+    """
+
+  expect run_lease(source, figures_csv, "--assume RPI=10%") == CommandResult { stdout }
+}
+
 test "an estimate's starting figure isn't warned of, and doesn't count as a use" with scenarios {
   source = opening_lines("2021-01-01 to 2025-12-31") + """
     review on 2022-01-01, 2025-01-01 new rent 100 * RPI[2020-11] round rent to 1 up end
