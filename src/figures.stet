@@ -1,12 +1,14 @@
 // The index figures that the user supplies, and estimates of later ones. They're private to this
 // module, so the only way to get one is to say which review it's for.
-import csv
 import time { Date, YearMonth }
 import ./assumption { Assumption }
 import ./fraction { Fraction }
 
-// One row of the file. A month's earliest is its first publication, and the rest are revisions.
+// A month's earliest is its first publication, and the rest are revisions.
 pub data Publication { value: Fraction, published: Date }
+
+// One row of the figures file.
+pub data Row { index: Text, month: YearMonth, publication: Publication }
 
 // A month's figure as it stood on a review's date.
 pub data Figure {
@@ -65,9 +67,10 @@ pub spec fn is_oldest_first(history: [Publication]) -> Bool {
 // 9999.
 pub type Unavailable = missing | too_late(Date) | expected_too_late(Date?)
 
-pub data UnknownIndex { index: Text }
+// Why a row can't be added. `misspelled` has the index's name as an earlier row wrote it.
+pub type Clash = misspelled(Text) | repeated
 
-pub data BadRow { line: Int, message: Text }
+pub data UnknownIndex { index: Text }
 
 pub fn Figures.empty() -> Figures { Figures { by_month: Map() } }
 
@@ -237,40 +240,36 @@ pub fn Figures.assume(edit self, take assumed: Assumption) {
   @assumptions.push(assumed)
 }
 
-// How this name was written when it was first met, which may be now.
-fn Figures.first_spelling(edit self, index: Text) -> Text {
-  @spellings.get_or_insert(plain_name(index), index)
-}
-
-// Returns false if the month already has a publication on that day.
-fn Figures.add(edit self, figure: Figure) -> Bool {
-  proved require @spellings.get(plain_name(figure.index)) == figure.index
-
-  claim result == not any one in (old self).history(figure.index, figure.month) {
-    one.published == figure.published
-  }
+// Refuses a row whose index's name is another spelling of an earlier one, or whose month already
+// has a publication on that day.
+pub fn Figures.add(edit self, row: Row) {
+  spec earlier = (old self).history(row.index, row.month)
+  claim (fails Clash.repeated) == any one in earlier { one.published == row.publication.published }
 
   // No row is lost or altered, and none is made up.
   claim every one: Publication {
-    @history(figure.index, figure.month).has(one)
-      == ((old self).history(figure.index, figure.month).has(one)
-        or (result and one == Publication { value: figure.value, published: figure.published }))
+    @history(row.index, row.month).has(one)
+      == (earlier.has(one) or (succeeds and one == row.publication))
   }
 
   claim every other: (Text, YearMonth) {
-    other == (figure.index, figure.month) or @by_month.get(other) == (old @by_month).get(other)
+    other == (row.index, row.month) or @by_month.get(other) == (old @by_month).get(other)
   }
 
-  if @latest_month(figure.index) is not some(latest) or latest < figure.month {
-    @latest_months[figure.index] = figure.month
-  }
+  // The only other reason to refuse a row is its spelling.
+  claim (fails Clash.misspelled(_))
+    == ((old @spellings).get(plain_name(row.index)) is some(known) and known != row.index)
 
-  key = (figure.index, figure.month)
-  edit history = @by_month.get_or_insert(key, [])
-  at = history.partition_point(one => one.published < figure.published)
-  if history.get(at) is some(next) and next.published == figure.published { return false }
-  history.insert(at, Publication { value: figure.value, published: figure.published })
-  true
+  Row { index, month, publication } = row
+  spelling = @spellings.get_or_insert(plain_name(index), index)
+  if spelling != index { fail Clash.misspelled(spelling) }
+
+  if @latest_month(index) is not some(latest) or latest < month { @latest_months[index] = month }
+
+  edit history = @by_month.get_or_insert((index, month), [])
+  at = history.partition_point(one => one.published < publication.published)
+  if history.get(at)?.published == publication.published { fail Clash.repeated }
+  history.insert(at, publication)
 }
 
 // Two files with the same rows for a month give it the same history, whatever order they came in.
@@ -282,98 +281,4 @@ pub proof fn row_order_makes_no_difference(a: [Publication], b: [Publication]) {
   if a.size > 0 and b.size > 0 {
     row_order_makes_no_difference(a[..a.size - 1], b[..b.size - 1])
   }
-}
-
-// Reads CSV with the columns index, month, value and published. Any others are ignored.
-pub fn read(text: Str) -> Figures {
-  read_rows(text) catch csv.ParseError(e) {
-    fail BadRow { line: e.line, message: "{e.kind.message()}" }
-  }
-}
-
-// Where the cells that matter are in each row.
-data Columns { index: Size, month: Size, value: Size, published: Size, count: Size }
-
-// The library's `named_reader` would refuse two columns of one name, even among those ignored.
-fn find_columns(rows: csv.Reader) -> Columns {
-  Columns {
-    index: find_column(rows, "index"),
-    month: find_column(rows, "month"),
-    value: find_column(rows, "value"),
-    published: find_column(rows, "published"),
-    count: rows.row.size,
-  }
-}
-
-fn find_column(rows: csv.Reader, wanted: Str) -> Size {
-  names = rows.row.map(name => name.trim().lower_ascii())
-  if names.count(name => name == wanted) > 1 {
-    fail bad_row(rows, "two columns have the same name")
-  }
-
-  names.find_where(name => name == wanted)
-    else fail bad_row(rows, "the first line must be index,month,value,published")
-}
-
-fn read_rows(text: Str) -> Figures {
-  var rows = csv.reader(text, ','), figures = Figures.empty()
-  _ = rows.next()  // An empty file leaves the row empty, so it lacks every column.
-  columns = find_columns(rows)
-  while rows.next() {
-    if rows.row.size != columns.count {
-      fail bad_row(rows, "a row has a different number of cells than the header")
-    }
-
-    // A spreadsheet saves an empty row as a line of commas.
-    if rows.row.all(cell => cell.is_blank()) { continue }
-
-    figure = read_figure(rows, columns)
-    spelling = figures.first_spelling(figure.index)
-    if spelling != figure.index {
-      fail bad_row(
-        rows,
-        "the index '{figure.index}' differs from the earlier '{spelling}' only in capitals, spaces or no-break spaces",
-      )
-    }
-
-    if not figures.add(figure) {
-      fail bad_row(
-        rows,
-        "{figure.index} for {figure.month} is given twice with the publication date {figure.published}",
-      )
-    }
-  }
-
-  figures
-}
-
-fn read_figure(rows: csv.Reader, columns: Columns) -> Figure {
-  index = cell(rows, columns.index)
-  if index.is_empty() { fail bad_row(rows, "the index has no name") }
-
-  month = YearMonth.parse(cell(rows, columns.month))
-    else fail bad_cell(rows, columns.month, "month", "a month such as 2024-01")
-  published = Date.parse(cell(rows, columns.published))
-    else fail bad_cell(rows, columns.published, "published", "a date such as 2024-02-14")
-  if fraction.read(cell(rows, columns.value)) is not some(value) or not value.is_positive() {
-    fail bad_cell(rows, columns.value, "value", "a number above zero such as 290.6")
-  }
-
-  // A mistyped year here could let a late figure through.
-  if published < month.first_day() {
-    fail bad_row(
-      rows,
-      "{index} for {month} can't have been published on {published}, before that month",
-    )
-  }
-
-  Figure { index, month, value, published }
-}
-
-fn cell(rows: csv.Reader, column: Size) -> Str { rows.row[column].trim() }
-
-fn bad_row(rows: csv.Reader, message: Str) -> BadRow { BadRow { line: rows.line, message } }
-
-fn bad_cell(rows: csv.Reader, column: Size, name: Str, expected: Str) -> BadRow {
-  bad_row(rows, "in the {name} column, expected {expected}, but found '{cell(rows, column)}'")
 }

@@ -1,6 +1,7 @@
 import time { Date, YearMonth }
 import ./assumption
 import ./figures { Figures }
+import ./figures_file
 
 pub fn date(text: Str) -> Date { Date.parse(text) else panic("a test's date is valid") }
 
@@ -8,7 +9,7 @@ pub fn month(text: Str) -> YearMonth { YearMonth.parse(text) else panic("a test'
 
 // Reads a figures file, and then the values of some `--assume` options.
 pub fn assuming(csv: Str, values: [Text]) -> Figures {
-  var supplied = figures.read(csv)
+  var supplied = figures_file.read(csv)
   for assumed in assumption.read_all(values) { supplied.assume(assumed) }
   supplied
 }
@@ -23,6 +24,8 @@ pub const opening = """
 
   """
 
+pub const header = "index,month,value,published\n"
+
 // Prices rise by 6%, 10%, 1% and then fall by 2%.
 pub const november_cpi = """
   index,month,value,published
@@ -32,4 +35,14 @@ pub const november_cpi = """
   CPI,2022-11,117.766,2022-12-14
   CPI,2023-11,115.41068,2023-12-20
   CPI,2023-12,116,2024-01-17
+  """
+
+// January has three publications, which are out of order.
+pub const revised_twice = """
+  index,month,value,published
+  RPI,2024-01,202,2024-04-10
+  RPI,2024-01,205,2024-06-12
+  RPI,2023-12,199,2024-07-01
+  RPI,2024-01,200,2024-02-14
+
   """

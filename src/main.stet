@@ -5,6 +5,7 @@ import system
 import time { Date }
 import ./assumption
 import ./figures { Figures }
+import ./figures_file
 import ./lease
 import ./problem { Problem }
 import ./report
@@ -32,7 +33,7 @@ fn read_text(file: cli.File) -> Text {
 }
 
 fn read_figures(file: cli.File) -> Figures {
-  figures.read(read_text(file)) catch figures.BadRow(row) {
+  figures_file.read(read_text(file)) catch figures_file.BadRow(row) {
     fail Failure.rejected("{file.text()}:{row.line}: {row.message}")
   }
 }

@@ -1,3 +1,4 @@
+import ./figures_file
 import ./helpers { november_cpi, opening }
 import ./problem
 
@@ -8,7 +9,7 @@ const inflation =
 fn amounts(clauses: Str) -> Text {
   schedule = build(
     lease.parse("{opening}{inflation} {clauses}"),
-    figures.read(november_cpi),
+    figures_file.read(november_cpi),
   ) catch problem.Problem(e) {
     return e.message
   }
