@@ -6,4 +6,4 @@ limits src/main.stet
   only src/main may use files
   only src/evaluation may use src/figures.Figures.for_review
   only src/evaluation may use src/figures.Figures.estimate_for_review
-  only src/rebasing may use src/figures.Figures.rebasings
+  only src/rebasing may use src/figures.Figures.histories

@@ -22,18 +22,6 @@ pub data Figure {
 // Stands for a figure that's yet to come. It's made from `latest`, its index's last in the file.
 pub data Estimate { month: YearMonth, value: Fraction, expected: Date, latest: Figure }
 
-// A revision by more than this is a rebasing.
-const rebasing_percent = 5
-
-// A revision that's so large that it's taken to put its whole index on a new base from that day.
-pub data Rebasing {
-  index: Text,
-  month: YearMonth,
-  published: Date,
-  value: Fraction,
-  replaced: Fraction,
-}
-
 pub type Figures {
   by_month: Map<(Text, YearMonth), List<Publication>>,
   latest_months: Map<Text, YearMonth> = Map(),
@@ -78,7 +66,7 @@ pub spec fn Figures.listed(self, index: Text, month: YearMonth) -> List<Publicat
   @by_month.get((index, month))
 }
 
-spec fn Figures.history(self, index: Text, month: YearMonth) -> [Publication] {
+pub spec fn Figures.history(self, index: Text, month: YearMonth) -> [Publication] {
   history = @listed(index, month) else return []
   history
 }
@@ -100,20 +88,6 @@ pub spec fn Figures.is_current(self, figure: Figure, day: Date) -> Bool {
   known = @known_on(figure.index, figure.month, day)
   known.last() == Publication { value: figure.value, published: figure.published }
     and known.get(known.size - 2)?.value == figure.revised_from
-}
-
-pub spec fn Figures.has_rebasing(self, rebasing: Rebasing) -> Bool {
-  is_rebased_by(@history(rebasing.index, rebasing.month), rebasing)
-}
-
-// Whether it's one of these revisions, and more than 5% above or below the value before.
-spec fn is_rebased_by(history: [Publication], rebasing: Rebasing) -> Bool {
-  Rebasing { published, value, replaced, .. } = rebasing
-  now = value.top() * replaced.bottom()
-  before = replaced.top() * value.bottom()
-  (100 * now > 105 * before or 100 * now < 95 * before) and any at in 1..history.size {
-    history[at] == Publication { value, published } and history[at - 1].value == replaced
-  }
 }
 
 pub spec fn Figures.without_assumptions(self) -> Figures { Figures { ..self, assumptions: [] } }
@@ -199,41 +173,9 @@ pub fn Figures.latest_month(self, index: Text) -> YearMonth? {
   @latest_months.get(index)
 }
 
-// Every rebasing of every index, in no particular order.
-pub fn Figures.rebasings(self) -> List<Rebasing> {
-  claim every one: Rebasing { result.has(one) == @has_rebasing(one) }
-
-  var found = List<Rebasing>()
-  for (index, month), history in @by_month {
-    invariant every one: Rebasing {
-      found.has(one) == (@has_rebasing(one) and not _rest.has((one.index, one.month)))
-    }
-
-    found.append(rebasings_in(history, index, month))
-  }
-
-  found
-}
-
-fn rebasings_in(history: [Publication], index: Text, month: YearMonth) -> List<Rebasing> {
-  claim every one: Rebasing {
-    result.has(one) == (one.index == index and one.month == month and is_rebased_by(history, one))
-  }
-
-  var found = List<Rebasing>()
-  for at, Publication { value, published } in history {
-    invariant every one: Rebasing {
-      found.has(one)
-        == (one.index == index and one.month == month and is_rebased_by(history[..at], one))
-    }
-
-    if history.get(at - 1) is some(before) and value.strays_from(before.value, rebasing_percent) {
-      found.push(Rebasing { index, month, published, value, replaced: before.value })
-    }
-  }
-
-  found
-}
+// Every publication of every month, oldest first, including those that are too late for a review.
+// So package.stet lets only the search for rebasings call this.
+pub fn Figures.histories(self) -> read Map<(Text, YearMonth), List<Publication>> { @by_month }
 
 pub fn Figures.assume(edit self, take assumed: Assumption) {
   if @latest_month(assumed.index) is none { fail UnknownIndex { index: assumed.index } }

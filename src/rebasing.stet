@@ -1,8 +1,21 @@
-// Figures from before and after an index was rebased can't be compared, so a review mustn't use
-// both.
+// Finds where an index was rebased. Figures from before and after that can't be compared, so a
+// review mustn't use both.
 import time { Date, YearMonth }
 import ./evaluation { Note }
-import ./figures { Figure, Figures, Rebasing }
+import ./figures { Figure, Figures, Publication }
+import ./fraction { Fraction }
+
+// A revision by more than this is a rebasing.
+const rebasing_percent = 5
+
+// A revision that's so large that it's taken to put its whole index on a new base from that day.
+pub data Rebasing {
+  index: Text,
+  month: YearMonth,
+  published: Date,
+  value: Fraction,
+  replaced: Fraction,
+}
 
 // A file's rebasings. They're found once and sorted, so that no review has to go through them all.
 pub type Rebasings { sorted: List<Rebasing> }
@@ -13,13 +26,50 @@ pub type Rebasings { sorted: List<Rebasing> }
 fn order(one: Rebasing) -> (Text, Date, YearMonth) { (one.index, one.published, one.month) }
 
 pub spec fn Rebasings.are_those_of(self, figures: Figures) -> Bool {
-  every one: Rebasing { @sorted.has(one) == figures.has_rebasing(one) }
+  every one: Rebasing { @sorted.has(one) == has_rebasing(figures, one) }
 }
 
 pub fn Rebasings.new(figures: Figures) -> Rebasings {
   claim result.are_those_of(figures)
 
-  Rebasings { sorted: figures.rebasings().sorted_by(order) }
+  Rebasings { sorted: find_all(figures).sorted_by(order) }
+}
+
+// Every rebasing of every index, in no particular order.
+fn find_all(figures: Figures) -> List<Rebasing> {
+  claim every one: Rebasing { result.has(one) == has_rebasing(figures, one) }
+
+  histories = figures.histories()
+  var found = List<Rebasing>()
+  for (index, month), history in histories {
+    invariant every one: Rebasing {
+      found.has(one) == (has_rebasing(figures, one) and not _rest.has((one.index, one.month)))
+    }
+
+    found.append(find_in_month(history, index, month))
+  }
+
+  found
+}
+
+fn find_in_month(history: [Publication], index: Text, month: YearMonth) -> List<Rebasing> {
+  claim every one: Rebasing {
+    result.has(one) == (one.index == index and one.month == month and is_rebased_by(history, one))
+  }
+
+  var found = List<Rebasing>()
+  for at, Publication { value, published } in history {
+    invariant every one: Rebasing {
+      found.has(one)
+        == (one.index == index and one.month == month and is_rebased_by(history[..at], one))
+    }
+
+    if history.get(at - 1) is some(before) and value.strays_from(before.value, rebasing_percent) {
+      found.push(Rebasing { index, month, published, value, replaced: before.value })
+    }
+  }
+
+  found
 }
 
 // Of the rebasings that divide these figures, gives the earliest published, and then the one for
@@ -63,14 +113,6 @@ fn is_sooner(a: Rebasing, b: Rebasing) -> Bool {
   (a.published, a.month, a.index) < (b.published, b.month, b.index)
 }
 
-spec fn precedes(figure: Figure, rebasing: Rebasing) -> Bool {
-  figure.index == rebasing.index and figure.published < rebasing.published
-}
-
-spec fn has_older(used: [Figure], rebasing: Rebasing) -> Bool {
-  any one in used { precedes(one, rebasing) }
-}
-
 fn has_newer(used: [Figure], rebasing: Rebasing) -> Bool {
   used.any(one => one.index == rebasing.index and one.published >= rebasing.published)
 }
@@ -82,6 +124,28 @@ pub fn sources(notes: [Note]) -> List<Figure> {
     :estimate(estimate) => estimate.latest
     :named(_, _, _, _) | :condition(_, _) => none
   })
+}
+
+pub spec fn has_rebasing(figures: Figures, rebasing: Rebasing) -> Bool {
+  is_rebased_by(figures.history(rebasing.index, rebasing.month), rebasing)
+}
+
+// Whether it's one of these revisions, and more than 5% above or below the value before.
+spec fn is_rebased_by(history: [Publication], rebasing: Rebasing) -> Bool {
+  Rebasing { published, value, replaced, .. } = rebasing
+  now = value.top() * replaced.bottom()
+  before = replaced.top() * value.bottom()
+  (100 * now > 105 * before or 100 * now < 95 * before) and any at in 1..history.size {
+    history[at] == Publication { value, published } and history[at - 1].value == replaced
+  }
+}
+
+spec fn precedes(figure: Figure, rebasing: Rebasing) -> Bool {
+  figure.index == rebasing.index and figure.published < rebasing.published
+}
+
+spec fn has_older(used: [Figure], rebasing: Rebasing) -> Bool {
+  any one in used { precedes(one, rebasing) }
 }
 
 // Whether one of its index's figures was published before the rebasing, and another wasn't.
@@ -96,6 +160,6 @@ pub spec fn divides(rebasing: Rebasing, used: [Figure]) -> Bool {
 
 pub spec fn keeps_to_one_base(notes: [Note], figures: Figures) -> Bool {
   every rebasing: Rebasing {
-    if figures.has_rebasing(rebasing) { not divides(rebasing, sources(notes)) }
+    if has_rebasing(figures, rebasing) { not divides(rebasing, sources(notes)) }
   }
 }

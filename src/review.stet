@@ -6,10 +6,10 @@ import ./evaluation {
   Evaluation, Note, Occasion, has_estimate, has_no_late_figure, shows_current_figures,
 }
 import ./expression { Definition, Formula, Value }
-import ./figures { Figures, Rebasing }
+import ./figures { Figures }
 import ./fraction { Fraction, at_most, whole }
 import ./meaning { Setting }
-import ./rebasing { Rebasings, keeps_to_one_base }
+import ./rebasing { Rebasing, Rebasings, has_rebasing, keeps_to_one_base }
 import ./rounding { Rounding }
 
 // Stops a mistaken clause that keeps multiplying the rent by itself.
@@ -235,7 +235,7 @@ fn refuse_mixed_bases(
   // A rebasing that comes after a review never gets it rejected.
   claim if fails {
     any one: Rebasing {
-      figures.has_rebasing(one) and one.published <= evaluation.occasion.date
+      has_rebasing(figures, one) and one.published <= evaluation.occasion.date
     }
   }
 
