@@ -4,6 +4,6 @@ stet 55 sha384:26ddffcae810c9e652173bd82c143449b901fbec22662ef3d37be99e9c436ea6b
 limits src/main.stet
   may read args
   only src/main may use files
-  only src/evaluation may use src/figures.Figures.for_review
-  only src/evaluation may use src/figures.Figures.estimate_for_review
+  only src/evaluation, src/estimates may use src/figures.Figures.for_review
+  only src/evaluation may use src/estimates.for_review
   only src/rebasing may use src/figures.Figures.histories

@@ -1,7 +1,8 @@
 // Works out formulas for one review, and keeps a note of each step for the working.
 import time { Date, YearMonth }
+import ./estimates { Estimate }
 import ./expression { Definition, Expr, Fact, Value }
-import ./figures { Estimate, Figure, Figures, Unavailable }
+import ./figures { Figure, Figures, Unavailable }
 import ./fraction { Fraction, whole }
 import ./kinds { Kind, Operator }
 import ./meaning { Setting }
@@ -213,7 +214,7 @@ fn Evaluation.figure(edit self, at: Size, index: Text, month: YearMonth) -> Frac
     has_estimate(@notes) == (has_estimate(old @notes) or @figures.listed(index, month) is none)
   }
 
-  estimated = @figures.estimate_for_review(index, month, @occasion.date) catch e {
+  estimated = estimates.for_review(@figures, index, month, @occasion.date) catch e {
     fail @unavailable(at, index, month, e)
   }
 

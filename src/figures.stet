@@ -1,5 +1,5 @@
-// The index figures that the user supplies, and estimates of later ones. They're private to this
-// module, so the only way to get one is to say which review it's for.
+// Stores the index figures and the assumptions that the user supplies. The publications are private
+// to this module, so the only way for a formula to get one is to say which review it's for.
 import time { Date, YearMonth }
 import ./assumption { Assumption }
 import ./fraction { Fraction }
@@ -18,9 +18,6 @@ pub data Figure {
   published: Date,
   revised_from: Fraction? = none,  // The value that was published just before, if there was one.
 }
-
-// Stands for a figure that's yet to come. It's made from `latest`, its index's last in the file.
-pub data Estimate { month: YearMonth, value: Fraction, expected: Date, latest: Figure }
 
 pub type Figures {
   by_month: Map<(Text, YearMonth), List<Publication>>,
@@ -132,35 +129,8 @@ proof fn known_ones_come_first(history: [Publication], day: Date, count: Int) {
   }
 }
 
-// Is none unless the index has an assumption, and the month is after its latest.
-pub fn Figures.estimate_for_review(
-  self,
-  index: Text,
-  month: YearMonth,
-  review_date: Date,
-) -> Estimate? {
-  // An estimate never stands in for a figure in the file, or fills a gap before one.
-  claim every listed_month: YearMonth {
-    if month <= listed_month and @listed(index, listed_month) is not none {
-      succeeds and result is none
-    }
-  }
-
-  claim if succeeds and result is some(estimate) {
-    estimate.latest.published <= review_date and estimate.expected <= review_date
-  }
-
-  assumed = try @assumptions.first_where(one => one.index == index)
-  latest_month = try @latest_month(index)
-  months = latest_month.months_until(month)
-  if months <= 0 { return none }
-
-  // A revision doesn't delay the months that follow, so they're counted from the first publication.
-  history = @by_month.get((index, latest_month)) else panic("an index's latest month has a figure")
-  expected = history[0].published.plus_months(months) else fail Unavailable.expected_too_late(none)
-  if expected > review_date { fail Unavailable.expected_too_late(expected) }
-  latest = @for_review(index, latest_month, review_date)
-  Estimate { month, value: assumed.value_after(latest.value, months), expected, latest }
+pub fn Figures.first_published(self, index: Text, month: YearMonth) -> Date? {
+  (try @by_month.get((index, month)))[0].published
 }
 
 // Is none if there are no figures for this index.

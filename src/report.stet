@@ -3,9 +3,10 @@ import csv
 import unicode
 import ./calendar { Period }
 import ./clause { Clause }
+import ./estimates { Estimate }
 import ./evaluation { Note }
 import ./expression { Formula }
-import ./figures { Estimate, Figure, Figures }
+import ./figures { Figure, Figures }
 import ./fraction { Fraction, Length, whole }
 import ./lease { Lease }
 import ./overshoot
