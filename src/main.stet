@@ -47,7 +47,7 @@ fn interpret(source: Str, supplied: Figures, options: Options) -> Text {
 
   built = schedule.build(parsed, supplied, options.until)
   if options.csv {
-    for warning in report.figure_warnings(built) { Log.line(message_line(warning)) }
+    for warning in report.changed_figure_warnings(parsed, built) { Log.line(message_line(warning)) }
     report.payments_csv(built, has_status: not supplied.assumptions.is_empty())
   } else {
     report.text(parsed, supplied, built)

@@ -1,7 +1,7 @@
 // Finds how far rounding took a review's rent past its floor or its cap, for the working to warn
 // of. Less than 0.01 doesn't count.
 import ./fraction { Fraction, whole }
-import ./review { Review, changed }
+import ./review { Review, rent_after }
 
 pub fn below_floor(held: Review) -> Fraction? {
   claim if held.collar.floor is some(floor) {
@@ -39,7 +39,7 @@ fn past(held: Review, limit: Fraction) -> Fraction {
   claim result.equals(past_top(held, limit), past_bottom(held, limit))
 
   before = held.occasion.rent
-  bound = changed(before, limit)
+  bound = rent_after(before, limit)
   gap = held.rent.minus(bound)
   proof fraction.difference_is_exact(
     gap,

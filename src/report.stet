@@ -2,6 +2,7 @@
 import csv
 import unicode
 import ./calendar { Period }
+import ./changed_figures { ChangedFigure }
 import ./clause { Clause }
 import ./estimates { Estimate }
 import ./evaluation { Note }
@@ -11,9 +12,35 @@ import ./fraction { Fraction, Length, whole }
 import ./lease { Lease }
 import ./overshoot
 import ./payments { Payment, Terms }
-import ./restatement { Restatement }
 import ./review { Review }
 import ./schedule { Schedule }
+
+// A review, with all else that's needed to write about it.
+data ShownReview {
+  held: read Review,
+  clause: read Clause,
+  is_forecast: Bool,
+  changed_figures: List<ChangedFigure>,
+}
+
+fn shown_reviews(lease: Lease, schedule: Schedule) -> List<ShownReview> {
+  var shown = List<ShownReview>()
+  for at, changed in take changed_figures.find_all(schedule.reviews) {
+    held = schedule.reviews[at]
+    shown.push(ShownReview {
+      held,
+      clause: lease.clauses[lease.reviews[at].clause],
+      is_forecast: schedule.is_forecast(held.occasion.date),
+      changed_figures: changed,
+    })
+  }
+
+  shown
+}
+
+fn ShownReview.length(self) -> Length {
+  if @is_forecast { :brief } else { :full }
+}
 
 pub fn text(lease: Lease, figures: Figures, schedule: Schedule) -> Text {
   start = lease.particulars
@@ -33,19 +60,9 @@ pub fn text(lease: Lease, figures: Figures, schedule: Schedule) -> Text {
     out.add("Assumed: {assumed.index} changes after {latest} by {rates} a year\n")
   }
 
-  restatements = restatement.find_all(schedule.reviews)
-  for at, held in schedule.reviews {
-    clause = lease.clauses[lease.reviews[at].clause]
-    title = if clause.title is some(name) { " ({name})" } else { "" }
-    status = if schedule.is_forecast(held.occasion.date) { ", forecast" } else { "" }
-    length = length_for(held, schedule)
-    var steps = working(clause, held, terms, length)
-    for changed in restatements[at] {
-      steps.push(step("Warning", restatement_text(changed, length)))
-    }
-
-    out.add("\nReview {held.occasion.number} on {held.occasion.date}{title}{status}\n")
-    out.add(unicode.format_table(steps, []))
+  for shown in shown_reviews(lease, schedule) {
+    out.add("\n{heading(shown)}\n")
+    out.add(unicode.format_table(working(shown, terms) + warnings(shown), []))
   }
 
   firm_count = schedule.payments.count(payment => not schedule.is_forecast(payment.days.start))
@@ -60,26 +77,30 @@ pub fn text(lease: Lease, figures: Figures, schedule: Schedule) -> Text {
 }
 
 // The working's warnings about changed figures, for a run that doesn't print the working.
-pub fn figure_warnings(schedule: Schedule) -> List<Text> {
-  var warnings = List<Text>()
-  for at, restatements in restatement.find_all(schedule.reviews) {
-    held = schedule.reviews[at]
-    for changed in restatements {
-      detail = restatement_text(changed, length_for(held, schedule))
-      warnings.push("warning for the review on {held.occasion.date}: {detail}")
+pub fn changed_figure_warnings(lease: Lease, schedule: Schedule) -> List<Text> {
+  var messages = List<Text>()
+  for shown in shown_reviews(lease, schedule) {
+    for changed in shown.changed_figures {
+      detail = changed_figure_text(changed, shown.length())
+      messages.push("warning for the review on {shown.held.occasion.date}: {detail}")
     }
   }
 
-  warnings
+  messages
 }
 
-fn length_for(held: Review, schedule: Schedule) -> Length {
-  if schedule.is_forecast(held.occasion.date) { :brief } else { :full }
+fn heading(shown: ShownReview) -> Text {
+  title = if shown.clause.title is some(name) { " ({name})" } else { "" }
+  status = if shown.is_forecast { ", forecast" } else { "" }
+  "Review {shown.held.occasion.number} on {shown.held.occasion.date}{title}{status}"
 }
 
 fn step(label: Str, detail: Str) -> List<Text> { ["  {label}", Text(detail)] }
 
-fn working(clause: Clause, held: Review, terms: Terms, length: Length) -> List<List<Text>> {
+// The steps that lead to the new rent.
+fn working(shown: ShownReview, terms: Terms) -> List<List<Text>> {
+  ShownReview { held, clause, .. } = shown
+  length = shown.length()
   before = held.occasion.rent.money_text(length)
   var steps = held.notes.map(note => note_step(note, length))
   match clause.basis {
@@ -127,20 +148,27 @@ fn working(clause: Clause, held: Review, terms: Terms, length: Length) -> List<L
       "{held.rent.money_text(length)} per {terms.unit.name}, rounded {held.rounding.text()}",
     )
   )
-  if overshoot.below_floor(held) is some(gap) {
-    steps.push(warning(gap, "below its floor", length))
-  }
-
-  if overshoot.above_cap(held) is some(gap) { steps.push(warning(gap, "above its cap", length)) }
   steps
 }
 
-fn warning(gap: Fraction, side: Str, length: Length) -> List<Text> {
-  step("Warning", "rounding takes the rent {gap.money_text(length)} {side}")
+// The lines that follow the new rent: first about rounding, and then about changed figures.
+fn warnings(shown: ShownReview) -> List<List<Text>> {
+  length = shown.length()
+  var details = List<Text>()
+  if overshoot.below_floor(shown.held) is some(gap) {
+    details.push("rounding takes the rent {gap.money_text(length)} below its floor")
+  }
+
+  if overshoot.above_cap(shown.held) is some(gap) {
+    details.push("rounding takes the rent {gap.money_text(length)} above its cap")
+  }
+
+  for changed in shown.changed_figures { details.push(changed_figure_text(changed, length)) }
+  details.map(detail => step("Warning", detail))
 }
 
-fn restatement_text(changed: Restatement, length: Length) -> Text {
-  Restatement { figure, last_use } = changed
+fn changed_figure_text(changed: ChangedFigure, length: Length) -> Text {
+  ChangedFigure { figure, last_use } = changed
   "{figure.index} for {figure.month} is now {figure.value.text(length: length)}, but the review on {last_use.date} used {last_use.value.text(length: length)}"
 }
 

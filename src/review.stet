@@ -132,7 +132,8 @@ pub fn hold(
       and not leaves_excess_unsettled(clause, brought)
       and change_of(clause, setting) is some(change)
       and collar_of(clause, setting) is some(collar) {
-    rounded = clause.rounding.apply(changed(occasion.rent, collar.apply(change, brought).applied))
+    rounded =
+      clause.rounding.apply(rent_after(occasion.rent, collar.apply(change, brought).applied))
     not rounded.is_positive() or is_runaway(rounded)
   }
 
@@ -184,7 +185,7 @@ pub fn hold(
   prove collar_of(clause, setting) == collar  // As for the change above.
 
   outcome = collar.apply(change, brought)
-  exact_rent = changed(occasion.rent, outcome.applied)
+  exact_rent = rent_after(occasion.rent, outcome.applied)
 
   // These steps keep the proof quick.
   prove if clause.floor is none and clause.cap is none { outcome.applied == change }
@@ -247,7 +248,7 @@ fn refuse_mixed_bases(
   )
 }
 
-pub fn changed(rent: Fraction, change: Fraction) -> Fraction {
+pub fn rent_after(rent: Fraction, change: Fraction) -> Fraction {
   claim result.equals(
     rent.top() * (change.bottom() + change.top()),
     rent.bottom() * change.bottom(),

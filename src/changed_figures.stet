@@ -8,16 +8,16 @@ import ./review { Review }
 // The value that a figure had at the review on `date`.
 pub data Use { date: Date, value: Fraction }
 
-pub data Restatement { figure: Figure, last_use: Use }
+pub data ChangedFigure { figure: Figure, last_use: Use }
 
 // Gives each review's changed figures, in the order of its working.
-pub fn find_all(reviews: [Review]) -> List<List<Restatement>> {
+pub fn find_all(reviews: [Review]) -> List<List<ChangedFigure>> {
   claim result.size == reviews.size
   claim every at, held in reviews {
     result[at] == changed_since(reviews[..at], figure_lines(held))
   }
 
-  var found = List<List<Restatement>>(), last_uses = Map<(Text, YearMonth), Use>()
+  var found = List<List<ChangedFigure>>(), last_uses = Map<(Text, YearMonth), Use>()
   for done, held in reviews {
     invariant every key: (Text, YearMonth) { last_uses.get(key) == last_use(reviews[..done], key) }
     invariant found.size == done and every at in 0..done {
@@ -25,7 +25,7 @@ pub fn find_all(reviews: [Review]) -> List<List<Restatement>> {
     }
 
     lines = figure_lines(held)
-    found.push(lines.filter_map(figure => restated(figure, last_uses.get(key_of(figure)))))
+    found.push(lines.filter_map(figure => changed_from(figure, last_uses.get(key_of(figure)))))
     record(edit last_uses, lines, held.occasion.date)
   }
 
@@ -42,11 +42,11 @@ fn record(edit last_uses: Map<(Text, YearMonth), Use>, lines: [Figure], date: Da
   }
 }
 
-fn restated(figure: Figure, previous: Use?) -> Restatement? {
+fn changed_from(figure: Figure, previous: Use?) -> ChangedFigure? {
   claim (result is not none) == (previous is some(used) and used.value != figure.value)
 
   used = try previous
-  if used.value == figure.value { none } else { Restatement { figure, last_use: used } }
+  if used.value == figure.value { none } else { ChangedFigure { figure, last_use: used } }
 }
 
 // An estimate isn't among them, and nor is the figure that it starts from.
@@ -56,8 +56,8 @@ fn figure_lines(held: Review) -> List<Figure> {
 
 fn key_of(figure: Figure) -> (Text, YearMonth) { (figure.index, figure.month) }
 
-spec fn changed_since(earlier: [Review], lines: [Figure]) -> [Restatement] {
-  lines.filter_map(figure => restated(figure, last_use(earlier, (figure.index, figure.month))))
+spec fn changed_since(earlier: [Review], lines: [Figure]) -> [ChangedFigure] {
+  lines.filter_map(figure => changed_from(figure, last_use(earlier, (figure.index, figure.month))))
 }
 
 spec fn last_use(reviews: [Review], key: (Text, YearMonth)) -> Use? {
