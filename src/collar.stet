@@ -68,6 +68,9 @@ pub fn Collar.apply(self, change: Fraction, brought: Fraction) -> Outcome {
   claim if @cap is some(cap) { at_most(result.applied, cap) }
   claim if @floor is some(floor) { at_most(floor, result.applied) }
 
+  // With no limits, the change is applied as it is.
+  claim if @floor is none and @cap is none { result.applied == change }
+
   // Excess is used only if it's there, and only where there's room under a cap.
   claim at_most(result.used, brought)
   claim if result.used.top() > 0 { @cap is some(cap) and not at_most(cap, result.floored) }

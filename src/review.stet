@@ -1,4 +1,6 @@
 // Holds one review: works out its clause, applies the floor and the cap, and rounds the new rent.
+part proofs/review
+
 import big
 import ./clause { Clause }
 import ./collar { Collar, Outcome }
@@ -29,6 +31,192 @@ pub type Review {
   pub readonly rounding: Rounding,
   pub readonly rent: Fraction,
 }
+
+pub fn hold(
+  clause: Clause,
+  occasion: Occasion,
+  brought: Fraction,
+  figures: Figures,
+  rebasings: Rebasings,
+  definitions: [Definition],
+) -> Review {
+  proved require rebasings.are_those_of(figures)
+
+  claim if succeeds {
+    result.occasion == occasion
+      and result.brought == brought
+      and has_no_late_figure(result.notes, occasion.date)
+      and result.follows(clause, figures, definitions)
+      and result.rent.is_positive()
+      and not is_runaway(result.rent)
+  }
+
+  claim if succeeds { shows_current_figures(result.notes, figures, occasion.date) }
+  claim if succeeds { keeps_to_one_base(result.notes, figures) }
+
+  // Its working has an estimate just when the file's figures alone wouldn't give this review.
+  claim if succeeds {
+    has_estimate(result.notes)
+      == not result.follows(clause, figures.without_assumptions(), definitions)
+  }
+
+  // A review is rejected only if a formula has no value, it mixes bases, it leaves excess
+  // unsettled, its limits cross, or the rent would be nothing or a runaway.
+  spec setting = Setting { occasion, figures, definitions }
+  claim if fails
+      and not (refuse_mixed_bases failed _)
+      and not leaves_excess_unsettled(clause, brought)
+      and change_of(clause, setting) is some(change)
+      and collar_of(clause, setting) is some(collar) {
+    rounded =
+      clause.rounding.apply(rent_after(occasion.rent, collar.apply(change, brought).applied))
+    not rounded.is_positive() or is_runaway(rounded)
+  }
+
+  // A `new rent` that has no limits is the rent that the tenant gets, but for rounding.
+  claim if succeeds
+      and clause.basis is :new_rent(_)
+      and clause.floor is none
+      and clause.cap is none {
+    result.exact_rent.equals(result.asked.top(), result.asked.bottom())
+  }
+
+  var evaluation = Evaluation(occasion, figures, definitions)
+  (asked, change) = work_out_change(edit evaluation, clause)
+  collar = work_out_limits(edit evaluation, clause)
+
+  // These checks come after the formulas, so that a late figure is always named. Mixed bases are
+  // first, since they could be what breaks the others.
+  refuse_mixed_bases(evaluation, clause, figures, rebasings)
+  refuse_unsettled_excess(evaluation, clause, brought)
+  refuse_crossed_limits(evaluation, clause, collar)
+
+  outcome = collar.apply(change, brought)
+  exact_rent = rent_after(occasion.rent, outcome.applied)
+  proof new_rent_is_reached(occasion.rent, asked, outcome.applied, exact_rent)
+  rent = clause.rounding.apply(exact_rent)
+  refuse_rent_out_of_range(evaluation, clause, rent)
+
+  Review {
+    occasion,
+    notes: evaluation.notes,
+    asked,
+    change,
+    collar,
+    brought,
+    outcome,
+    exact_rent,
+    rounding: clause.rounding,
+    rent,
+  }
+}
+
+// Gives the value of the clause's `change` or `new rent`, and the same as a change to the rent.
+fn work_out_change(edit evaluation: Evaluation, clause: Clause) -> (Fraction, Fraction) {
+  claim if succeeds and clause.basis is :new_rent(_) {
+    meaning.growth(:number((old evaluation).occasion.rent), :number(result.0))
+      == Value.number(result.1)
+  }
+
+  asked = evaluation.number(clause.basis.formula().expr)
+  change = match clause.basis {
+    :change(_) => asked
+    :new_rent(_) =>
+      (asked.over(evaluation.occasion.rent) else panic("a rent is above zero")).minus(whole(1))
+  }
+
+  (asked, change)
+}
+
+fn work_out_limits(edit evaluation: Evaluation, clause: Clause) -> Collar {
+  floor = limit(edit evaluation, clause.floor)
+  cap = limit(edit evaluation, clause.cap)
+  Collar { floor, cap, excess: clause.excess }
+}
+
+fn limit(edit evaluation: Evaluation, formula: Formula?) -> Fraction? {
+  evaluation.number((try formula).expr)
+}
+
+pub fn rent_after(rent: Fraction, change: Fraction) -> Fraction {
+  claim result.equals(
+    rent.top() * (change.bottom() + change.top()),
+    rent.bottom() * change.bottom(),
+  )
+
+  factor = whole(1).plus(change)
+  product = rent.times(factor)
+  proof fraction.product_is_exact(
+    product,
+    rent,
+    rent.top(),
+    rent.bottom(),
+    factor,
+    change.bottom() + change.top(),
+    change.bottom(),
+  )
+  product
+}
+
+fn refuse_mixed_bases(
+  evaluation: Evaluation,
+  clause: Clause,
+  figures: Figures,
+  rebasings: Rebasings,
+) {
+  proved require rebasings.are_those_of(figures)
+  claim succeeds == keeps_to_one_base(evaluation.notes, figures)
+
+  // A rebasing that comes after a review never gets it rejected.
+  claim if fails {
+    any one: Rebasing {
+      has_rebasing(figures, one) and one.published <= evaluation.occasion.date
+    }
+  }
+
+  Rebasing { index, month, published, value, replaced } =
+    rebasings.first_dividing(rebasing.sources(evaluation.notes)) else return
+  fail evaluation.rejection(
+    clause.at,
+    "uses figures from before and after {index} was rebased on {published}, when its value for {month} was revised from {replaced.text()} to {value.text()}; add the older figures on the new base, with that publication date",
+  )
+}
+
+fn refuse_unsettled_excess(evaluation: Evaluation, clause: Clause, brought: Fraction) {
+  if clause.basis is :new_rent(_) and clause.excess is none and brought.is_positive() {
+    fail evaluation.rejection(
+      clause.at,
+      "sets a new rent while {brought.percent_text()} of excess is carried; add 'clear excess' to drop it, or 'keep excess' to leave it for later reviews",
+    )
+  }
+}
+
+fn refuse_crossed_limits(evaluation: Evaluation, clause: Clause, collar: Collar) {
+  if collar.floor is some(floor) and collar.cap is some(cap) and floor.is_above(cap) {
+    fail evaluation.rejection(
+      clause.at,
+      "has a floor of {floor.percent_text()}, which is above its cap of {cap.percent_text()}",
+    )
+  }
+}
+
+fn refuse_rent_out_of_range(evaluation: Evaluation, clause: Clause, rent: Fraction) {
+  if not rent.is_positive() {
+    fail evaluation.rejection(
+      clause.at,
+      "gives a rent of {rent.money_text()}, but a rent must be above zero",
+    )
+  }
+
+  if rent.reaches_power_of_ten(max_rent_digits) {
+    fail evaluation.rejection(
+      clause.at,
+      "gives a rent with more than {max_rent_digits} digits before the point",
+    )
+  }
+}
+
+// The rest defines the terms that the claims use, and is never run.
 
 // Whether the rent follows from the review's own numbers, by its collar and its rounding.
 spec fn Review.adds_up(self) -> Bool {
@@ -94,236 +282,4 @@ spec fn collar_of(clause: Clause, setting: Setting) -> Collar? {
   cap: Fraction? = if clause.cap is some(formula) { try number_of(formula, setting) } else { none }
   if floor is some(low) and cap is some(high) and not at_most(low, high) { return none }
   Collar { floor, cap, excess: clause.excess }
-}
-
-pub fn hold(
-  clause: Clause,
-  occasion: Occasion,
-  brought: Fraction,
-  figures: Figures,
-  rebasings: Rebasings,
-  definitions: [Definition],
-) -> Review {
-  proved require rebasings.are_those_of(figures)
-
-  claim if succeeds {
-    result.occasion == occasion
-      and result.brought == brought
-      and has_no_late_figure(result.notes, occasion.date)
-      and result.follows(clause, figures, definitions)
-      and result.rent.is_positive()
-      and not is_runaway(result.rent)
-  }
-
-  claim if succeeds { shows_current_figures(result.notes, figures, occasion.date) }
-  claim if succeeds { keeps_to_one_base(result.notes, figures) }
-
-  // Its working has an estimate just when the file's figures alone wouldn't give this review.
-  claim if succeeds {
-    has_estimate(result.notes)
-      == not result.follows(clause, figures.without_assumptions(), definitions)
-  }
-
-  // A review is rejected only if a formula has no value, it mixes bases, it leaves excess
-  // unsettled, its limits cross, or the rent would be nothing or a runaway.
-  spec setting = Setting { occasion, figures, definitions }
-  claim if fails
-      and not (refuse_mixed_bases failed _)
-      and not leaves_excess_unsettled(clause, brought)
-      and change_of(clause, setting) is some(change)
-      and collar_of(clause, setting) is some(collar) {
-    rounded =
-      clause.rounding.apply(rent_after(occasion.rent, collar.apply(change, brought).applied))
-    not rounded.is_positive() or is_runaway(rounded)
-  }
-
-  // A `new rent` that has no limits is the rent that the tenant gets, but for rounding.
-  claim if succeeds
-      and clause.basis is :new_rent(_)
-      and clause.floor is none
-      and clause.cap is none {
-    result.exact_rent.equals(result.asked.top(), result.asked.bottom())
-  }
-
-  var evaluation = Evaluation(occasion, figures, definitions)
-  asked = evaluation.number(clause.basis.formula().expr)
-  change = match clause.basis {
-    :change(_) => asked
-    :new_rent(_) => (asked.over(occasion.rent) else panic("a rent is above zero")).minus(whole(1))
-  }
-
-  // This step and the one for the collar keep the proof quick.
-  prove change_of(clause, setting) == change
-  prove if has_estimate(evaluation.notes) {
-    number_of(clause.basis.formula(), setting.firm()) is none
-  } else {
-    number_of(clause.basis.formula(), setting.firm()) == asked
-      and change_of(clause, setting.firm()) == change
-  }
-
-  floor = limit(edit evaluation, clause.floor)
-  cap = limit(edit evaluation, clause.cap)
-
-  // These checks come after the formulas, so that a late figure is always named. Mixed bases are
-  // first, since they could be what breaks the others.
-  refuse_mixed_bases(evaluation, clause, figures, rebasings)
-  if clause.basis is :new_rent(_) and clause.excess is none and brought.is_positive() {
-    fail evaluation.rejection(
-      clause.at,
-      "sets a new rent while {brought.percent_text()} of excess is carried; add 'clear excess' to drop it, or 'keep excess' to leave it for later reviews",
-    )
-  }
-
-  if floor is some(low) and cap is some(high) and low.is_above(high) {
-    fail evaluation.rejection(
-      clause.at,
-      "has a floor of {low.percent_text()}, which is above its cap of {high.percent_text()}",
-    )
-  }
-
-  collar = Collar { floor, cap, excess: clause.excess }
-  prove collar_of(clause, setting) == collar  // As for the change above.
-
-  outcome = collar.apply(change, brought)
-  exact_rent = rent_after(occasion.rent, outcome.applied)
-
-  // These steps keep the proof quick.
-  prove if clause.floor is none and clause.cap is none { outcome.applied == change }
-  prove if clause.basis is :new_rent(_) and clause.floor is none and clause.cap is none {
-    exact_rent.equals(asked.top(), asked.bottom())
-  } by {
-    new_rent_is_reached(occasion.rent, asked, change, exact_rent)
-  }
-
-  rent = clause.rounding.apply(exact_rent)
-  if not rent.is_positive() {
-    fail evaluation.rejection(
-      clause.at,
-      "gives a rent of {rent.money_text()}, but a rent must be above zero",
-    )
-  }
-
-  if rent.reaches_power_of_ten(max_rent_digits) {
-    fail evaluation.rejection(
-      clause.at,
-      "gives a rent with more than {max_rent_digits} digits before the point",
-    )
-  }
-
-  Review {
-    occasion,
-    notes: evaluation.notes,
-    asked,
-    change,
-    collar,
-    brought,
-    outcome,
-    exact_rent,
-    rounding: clause.rounding,
-    rent,
-  }
-}
-
-fn refuse_mixed_bases(
-  evaluation: Evaluation,
-  clause: Clause,
-  figures: Figures,
-  rebasings: Rebasings,
-) {
-  proved require rebasings.are_those_of(figures)
-  claim succeeds == keeps_to_one_base(evaluation.notes, figures)
-
-  // A rebasing that comes after a review never gets it rejected.
-  claim if fails {
-    any one: Rebasing {
-      has_rebasing(figures, one) and one.published <= evaluation.occasion.date
-    }
-  }
-
-  Rebasing { index, month, published, value, replaced } =
-    rebasings.first_dividing(rebasing.sources(evaluation.notes)) else return
-  fail evaluation.rejection(
-    clause.at,
-    "uses figures from before and after {index} was rebased on {published}, when its value for {month} was revised from {replaced.text()} to {value.text()}; add the older figures on the new base, with that publication date",
-  )
-}
-
-pub fn rent_after(rent: Fraction, change: Fraction) -> Fraction {
-  claim result.equals(
-    rent.top() * (change.bottom() + change.top()),
-    rent.bottom() * change.bottom(),
-  )
-
-  factor = whole(1).plus(change)
-  product = rent.times(factor)
-  proof fraction.product_is_exact(
-    product,
-    rent,
-    rent.top(),
-    rent.bottom(),
-    factor,
-    change.bottom() + change.top(),
-    change.bottom(),
-  )
-  product
-}
-
-fn limit(edit evaluation: Evaluation, formula: Formula?) -> Fraction? {
-  evaluation.number((try formula).expr)
-}
-
-pub proof fn leaves_no_excess(
-  held: Review,
-  clause: Clause,
-  figures: Figures,
-  definitions: [Definition],
-) {
-  require held.follows(clause, figures, definitions), clause.ends_excess()
-  claim held.outcome.carried.top() == 0
-
-  collar.nothing_is_left(held.collar, held.change, held.brought, held.outcome)
-}
-
-proof fn new_rent_is_reached(
-  before: Fraction,
-  asked: Fraction,
-  change: Fraction,
-  changed: Fraction,
-) {
-  require meaning.growth(:number(before), :number(asked)) == Value.number(change)
-  require changed.equals(
-    before.top() * (change.bottom() + change.top()),
-    before.bottom() * change.bottom(),
-  )
-  claim changed.equals(asked.top(), asked.bottom())
-
-  if asked.over(before) is some(ratio) { change_leads_back(before, asked, ratio, change, changed) }
-}
-
-// Changing `before` by `asked / before - 1` gives `asked`.
-proof fn change_leads_back(
-  before: Fraction,
-  asked: Fraction,
-  ratio: Fraction,
-  change: Fraction,
-  changed: Fraction,
-) {
-  require before.top() != 0,
-    ratio.equals(asked.top() * before.bottom(), asked.bottom() * before.top())
-  require ratio.equals(change.top() + change.bottom(), change.bottom())
-  require changed.equals(
-    before.top() * (change.bottom() + change.top()),
-    before.bottom() * change.bottom(),
-  )
-  claim changed.equals(asked.top(), asked.bottom())
-
-  fraction.product_is_exact(
-    changed,
-    before,
-    before.top(),
-    before.bottom(),
-    ratio,
-    asked.top() * before.bottom(),
-    asked.bottom() * before.top(),
-  )
 }
