@@ -1,4 +1,6 @@
 // Runs a lease from its first day: each review in turn, and then the payments between them.
+part proofs/schedule
+
 import time { Date }
 import ./calendar { Period }
 import ./evaluation { Occasion, has_estimate, has_no_late_figure }
@@ -81,29 +83,19 @@ pub fn build(lease: Lease, figures: Figures, until: Date? = none) -> Schedule {
     }
   }
 
-  var end = lease.particulars.term.end, review_count = lease.reviews.size
-  if until is some(day) and day < end {
-    review_count = lease.reviews.partition_point(planned => planned.date <= day)
-    if lease.reviews.get(review_count) is some(next) { end = next.date }
-    end = calendar.earlier(end, lease.particulars.payable.calendar.period_around(day).end)
-  }
-
+  (review_count, end) = extent(lease, until)
   reviews = hold_reviews(lease, review_count, figures)
-
-  // This step keeps the proof quick.
-  prove note_their_estimates(reviews, lease, figures)
-
-  proof excess.balance_was_held_back(reviews)
-  proof ended_excess_is_gone(reviews, lease, figures)
+  payments = bill(lease, reviews, end)
   forecast_from = reviews.first_where(held => has_estimate(held.notes))?.occasion.date
-  built = Schedule { payments: bill(lease, reviews, end), reviews, end, forecast_from }
-  proof forecasts_are_marked(built, lease, figures)
+  built = Schedule { reviews, payments, end, forecast_from }
 
-  // This step keeps the proof quick.
-  prove if until is some(day) and day < lease.particulars.term.end {
-    every payment in built.payments { payment.days.start <= day }
-  } by {
-    if until is some(day) {
+  proof {
+    excess.balance_was_held_back(built.reviews)
+    ended_excess_is_gone(built.reviews, lease, figures)
+    forecasts_are_marked(built, lease, figures)
+
+    // This step keeps the proof quick.
+    if until is some(day) and day < lease.particulars.term.end {
       begin_by(built, lease, day, lease.particulars.payable.calendar.period_around(day))
     }
   }
@@ -111,69 +103,94 @@ pub fn build(lease: Lease, figures: Figures, until: Date? = none) -> Schedule {
   built
 }
 
-// Whether a review is firm just when it, and each before it, follows its clause with no
-// assumptions. So no assumed rate has any part in it.
-spec fn marks_reviews(schedule: Schedule, lease: Lease, figures: Figures) -> Bool {
-  schedule.reviews.size <= lease.reviews.size and every at, held in schedule.reviews {
-    schedule.is_forecast(held.occasion.date)
-      == any earlier in 0..=at { needs_assumptions(schedule.reviews, earlier, lease, figures) }
+// Gives how many of the lease's reviews to hold, and the day after the last one to bill.
+fn extent(lease: Lease, until: Date?) -> (Size, Date) {
+  var review_count = lease.reviews.size, end = lease.particulars.term.end
+  if until is some(day) and day < end {
+    review_count = lease.reviews.partition_point(planned => planned.date <= day)
+    if lease.reviews.get(review_count) is some(next) { end = next.date }
+    end = calendar.earlier(end, lease.particulars.payable.calendar.period_around(day).end)
   }
+
+  (review_count, end)
 }
 
-spec fn needs_assumptions(reviews: [Review], at: Int, lease: Lease, figures: Figures) -> Bool {
-  require 0 <= at < reviews.size <= lease.reviews.size
+// Holds the lease's first `count` reviews.
+fn hold_reviews(lease: Lease, count: Size, figures: Figures) -> List<Review> {
+  claim if succeeds {
+    result.size == count and follow_the_lease(result, lease, figures) and use_no_late_figure(result)
+  }
 
-  not reviews[at].follows(
-    lease.clauses[lease.reviews[at].clause],
-    figures.without_assumptions(),
-    lease.definitions,
+  claim if succeeds { note_their_estimates(result, lease, figures) }
+  claim if succeeds { mix_no_bases(result, figures) }
+
+  start = lease.particulars
+  rebasings = Rebasings(figures)
+  var reviews = List<Review>()
+  for planned in lease.reviews[..count] {
+    previous: read Review? = reviews.last()
+    occasion = Occasion {
+      number: reviews.size + 1,
+      date: planned.date,
+      rent: previous?.rent else copy start.rent,
+      previous_date: previous?.occasion.date else start.term.start,
+      start_date: start.term.start,
+      start_rent: copy start.rent,
+    }
+
+    brought = previous?.outcome.carried else whole(0)
+    reviews.push(
+      review.hold(
+        lease.clauses[planned.clause],
+        occasion,
+        brought,
+        figures,
+        rebasings,
+        lease.definitions,
+      )
+    )
+  }
+
+  reviews
+}
+
+// A review always starts a new payment, even if it leaves the rent as it was. So no payment depends
+// on a review that comes after its first day.
+fn bill(lease: Lease, reviews: [Review], end: Date) -> List<Payment> {
+  proved require every at, held in reviews { held.occasion.date == next_change(lease, at) }
+  proved require end == next_change(lease, reviews.size)
+    or (end < next_change(lease, reviews.size)
+      and lease.particulars.payable.calendar.is_payment_day(end))
+
+  claim covers(result, lease.particulars.term.start, end)
+  claim every payment in result { is_right(payment, lease, reviews) }
+  claim every payment in result { payment.days.end <= end }
+
+  start = lease.particulars
+  var payments = List<Payment>(), since = start.term.start, rent = start.rent
+  for done, held in reviews {
+    invariant covers(payments, start.term.start, since)
+    invariant if done == 0 {
+      rent == start.rent
+    } else {
+      rent == reviews[done - 1].rent and since == reviews[done - 1].occasion.date
+    }
+
+    invariant every payment in payments { is_right(payment, lease, reviews) }
+
+    days = Period { start: since, end: held.occasion.date }
+    payments.append(start.payable.bill(Stretch { days, rent }, start.term))
+    since = held.occasion.date
+    rent = held.rent
+  }
+
+  payments.append(
+    start.payable.bill(Stretch { days: Period { start: since, end }, rent }, start.term)
   )
+  payments
 }
 
-// Whether a payment is a forecast just when it has a day on or after a forecast review.
-spec fn marks_payments(schedule: Schedule) -> Bool {
-  every payment in schedule.payments {
-    schedule.is_forecast(payment.days.start) == any held in schedule.reviews {
-      schedule.is_forecast(held.occasion.date) and held.occasion.date < payment.days.end
-    }
-  }
-}
-
-proof fn forecasts_are_marked(schedule: Schedule, lease: Lease, figures: Figures) {
-  require note_their_estimates(schedule.reviews, lease, figures)
-  require every at, held in schedule.reviews { held.occasion.date == next_change(lease, at) }
-  require schedule.forecast_from
-    == schedule.reviews.first_where(held => has_estimate(held.notes))?.occasion.date
-  require every payment in schedule.payments {
-    payment.days.start < payment.days.end and every held in schedule.reviews {
-      payment.days.end <= held.occasion.date or held.occasion.date <= payment.days.start
-    }
-  }
-
-  claim marks_reviews(schedule, lease, figures)
-  claim marks_payments(schedule)
-}
-
-spec fn note_their_estimates(reviews: [Review], lease: Lease, figures: Figures) -> Bool {
-  reviews.size <= lease.reviews.size and every at, held in reviews {
-    has_estimate(held.notes) == needs_assumptions(reviews, at, lease, figures)
-  }
-}
-
-// Each payment but the first begins on a payment day or at a review, and neither comes between
-// `day` and the schedule's end.
-proof fn begin_by(schedule: Schedule, lease: Lease, day: Date, period: Period) {
-  require lease.particulars.term.start <= day, period.start <= day, schedule.end <= period.end
-  require lease.particulars.payable.calendar.has_period(period)
-  require schedule.end <= next_change(lease, schedule.reviews.size)
-  require every count in 0..schedule.reviews.size { next_change(lease, count) <= day }
-  require covers(schedule.payments, lease.particulars.term.start, schedule.end)
-  require every payment in schedule.payments {
-    payment.days.end <= schedule.end and is_right(payment, lease, schedule.reviews)
-  }
-
-  claim every payment in schedule.payments { payment.days.start <= day }
-}
+// The rest defines the terms that the claims use, and is never run.
 
 // Whether these are the lease's first reviews, each held on its own date and by its own clause.
 spec fn follow_the_lease(reviews: [Review], lease: Lease, figures: Figures) -> Bool {
@@ -220,62 +237,38 @@ spec fn use_no_ended_excess(reviews: [Review], lease: Lease) -> Bool {
   }
 }
 
-proof fn ended_excess_is_gone(reviews: [Review], lease: Lease, figures: Figures) {
-  require follow_the_lease(reviews, lease, figures)
-  claim use_no_ended_excess(reviews, lease)
+// Whether a review is firm just when it, and each before it, follows its clause with no
+// assumptions. So no assumed rate has any part in it.
+spec fn marks_reviews(schedule: Schedule, lease: Lease, figures: Figures) -> Bool {
+  schedule.reviews.size <= lease.reviews.size and every at, held in schedule.reviews {
+    schedule.is_forecast(held.occasion.date)
+      == any earlier in 0..=at { needs_assumptions(schedule.reviews, earlier, lease, figures) }
+  }
+}
 
-  prove every at in 0..reviews.size {
-    if lease.clauses[lease.reviews[at].clause].ends_excess() { stand_alone(reviews[at + 1..]) }
-  } by {
-    if lease.clauses[lease.reviews[at].clause].ends_excess() {
-      review.leaves_no_excess(
-        reviews[at],
-        lease.clauses[lease.reviews[at].clause],
-        figures,
-        lease.definitions,
-      )
-      excess.balance_was_held_back(reviews[at + 1..])
+spec fn needs_assumptions(reviews: [Review], at: Int, lease: Lease, figures: Figures) -> Bool {
+  require 0 <= at < reviews.size <= lease.reviews.size
+
+  not reviews[at].follows(
+    lease.clauses[lease.reviews[at].clause],
+    figures.without_assumptions(),
+    lease.definitions,
+  )
+}
+
+// Whether a payment is a forecast just when it has a day on or after a forecast review.
+spec fn marks_payments(schedule: Schedule) -> Bool {
+  every payment in schedule.payments {
+    schedule.is_forecast(payment.days.start) == any held in schedule.reviews {
+      schedule.is_forecast(held.occasion.date) and held.occasion.date < payment.days.end
     }
   }
 }
 
-// Holds the lease's first `count` reviews.
-fn hold_reviews(lease: Lease, count: Size, figures: Figures) -> List<Review> {
-  claim if succeeds {
-    result.size == count and follow_the_lease(result, lease, figures) and use_no_late_figure(result)
+spec fn note_their_estimates(reviews: [Review], lease: Lease, figures: Figures) -> Bool {
+  reviews.size <= lease.reviews.size and every at, held in reviews {
+    has_estimate(held.notes) == needs_assumptions(reviews, at, lease, figures)
   }
-
-  claim if succeeds { note_their_estimates(result, lease, figures) }
-  claim if succeeds { mix_no_bases(result, figures) }
-
-  start = lease.particulars
-  rebasings = Rebasings(figures)
-  var reviews = List<Review>()
-  for planned in lease.reviews[..count] {
-    previous: read Review? = reviews.last()
-    occasion = Occasion {
-      number: reviews.size + 1,
-      date: planned.date,
-      rent: previous?.rent else copy start.rent,
-      previous_date: previous?.occasion.date else start.term.start,
-      start_date: start.term.start,
-      start_rent: copy start.rent,
-    }
-
-    brought = previous?.outcome.carried else whole(0)
-    reviews.push(
-      review.hold(
-        lease.clauses[planned.clause],
-        occasion,
-        brought,
-        figures,
-        rebasings,
-        lease.definitions,
-      )
-    )
-  }
-
-  reviews
 }
 
 // Whether the payment is at the rent in force on its days, with the right amount and due date.
@@ -304,40 +297,4 @@ spec fn follows_reviews(payment: Payment, lease: Lease, reviews: [Review], count
 // The day after the last on which the rent that `count` reviews leave is in force.
 spec fn next_change(lease: Lease, count: Int) -> Date {
   if lease.reviews.get(count) is some(next) { next.date } else { lease.particulars.term.end }
-}
-
-// A review always starts a new payment, even if it leaves the rent as it was. So no payment depends
-// on a review that comes after its first day.
-fn bill(lease: Lease, reviews: [Review], end: Date) -> List<Payment> {
-  proved require every at, held in reviews { held.occasion.date == next_change(lease, at) }
-  proved require end == next_change(lease, reviews.size)
-    or (end < next_change(lease, reviews.size)
-      and lease.particulars.payable.calendar.is_payment_day(end))
-
-  claim covers(result, lease.particulars.term.start, end)
-  claim every payment in result { is_right(payment, lease, reviews) }
-  claim every payment in result { payment.days.end <= end }
-
-  start = lease.particulars
-  var payments = List<Payment>(), since = start.term.start, rent = start.rent
-  for done, held in reviews {
-    invariant covers(payments, start.term.start, since)
-    invariant if done == 0 {
-      rent == start.rent
-    } else {
-      rent == reviews[done - 1].rent and since == reviews[done - 1].occasion.date
-    }
-
-    invariant every payment in payments { is_right(payment, lease, reviews) }
-
-    days = Period { start: since, end: held.occasion.date }
-    payments.append(start.payable.bill(Stretch { days, rent }, start.term))
-    since = held.occasion.date
-    rent = held.rent
-  }
-
-  payments.append(
-    start.payable.bill(Stretch { days: Period { start: since, end }, rent }, start.term)
-  )
-  payments
 }
