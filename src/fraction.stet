@@ -5,7 +5,7 @@
 // is far slower than multiplying them. So each operation cancels between its operands' parts, and
 // doesn't reduce its whole result.
 import big { Integer }
-import ./divisor { greatest_common, without_tens }
+import ./divisor { greatest_common, surely_has_other_factor }
 
 // Always in lowest terms, so `==` compares values.
 pub type Fraction { numerator: Integer, denominator: Integer }
@@ -304,17 +304,24 @@ pub type Length = full | brief
 // looks exact always is.
 pub fn Fraction.text(self, min_places: Size = 0, length: Length = :full) -> Text {
   sign = if @numerator.negative { "-" } else { "" }
-
-  // A denominator of 2^a * 5^b needs max(a, b) places, which is less than its length in bits. A
-  // long one with other factors never ends, and it would be slow to find that out from the digits.
-  in_full = length == :full and without_tens(@denominator.magnitude) is not none
-  (digits, is_exact) =
-    @digits_to(if in_full { @denominator.magnitude.bit_length() } else { places_shown })
+  (digits, is_exact) = @digits_to(@places_to_try(length))
   if not is_exact { return "{sign}{@digits_to(places_shown).0}…" }
 
   (units, after_point) = digits.without_trailing_zeros().cut('.')
   decimals = (after_point else "").pad_end(min_places, '0')
   if decimals.is_empty() { "{sign}{units}" } else { "{sign}{units}.{decimals}" }
+}
+
+// How many places to work out, to see whether the decimals end within them.
+fn Fraction.places_to_try(self, length: Length) -> Size {
+  if length == :brief { return places_shown }
+
+  // These decimals never end, and it would be slow to find that out from the digits.
+  if surely_has_other_factor(@denominator.magnitude) { return places_shown }
+
+  // If they do end, the denominator is 2^a * 5^b. That needs max(a, b) places, which is less than
+  // its length in bits.
+  @denominator.magnitude.bit_length()
 }
 
 // Returns the digits up to this many places with no sign, and whether that's all of them.
