@@ -1,5 +1,9 @@
-"""Draws a random lease and its figures. It keeps what they mean, beside their text."""
+"""Draws a random lease and its figures. It keeps what they mean, beside their text.
+
+`lease.publications[index, month]` lists that month's publications, oldest first.
+"""
 import calendar
+from collections import namedtuple
 from datetime import date
 from decimal import Decimal
 from types import SimpleNamespace
@@ -8,6 +12,10 @@ from formulas import INDEXES, Drawer, literal
 from values import DAY, MODES, add_months
 
 MONTHS_IN = {"monthly": 1, "quarterly": 3, "half yearly": 6, "yearly": 12}
+
+# A value is kept as the file writes it.
+Publication = namedtuple("Publication", "value published")
+Row = namedtuple("Row", "index month value published is_revision")
 
 
 def random_lease(rng):
@@ -23,7 +31,6 @@ def random_lease(rng):
         rounding=(rng.choice(["0.01", "0.05", "1"]), rng.choice(list(MODES))),
         reviews={},
         assumed={},
-        revisions={},
     )
     lease.payment_days, days_text = random_payment_days(rng, lease)
     lines = [
@@ -39,8 +46,8 @@ def random_lease(rng):
         lines += add_clause(rng, lease, number, Drawer(rng, lease, shared.names))
 
     lease.text = "".join(line + rng.choice(["\n", "\n  ", "\r\n", " ", " # cap 1%\n"]) for line in lines)
-    lease.figures = random_figures(rng, min(lease.reviews).day)
-    lease.latest = latest_months(lease.figures)
+    lease.publications = random_publications(rng, min(lease.reviews).day)
+    lease.latest = latest_months(lease.publications)
 
     # A stop on a review's date, or the day before it, is the likeliest to go wrong.
     near_review = rng.choice(list(lease.reviews)) - rng.randrange(2) * DAY
@@ -53,15 +60,15 @@ def running_lease(rng):
     lease = random_lease(rng)
     stop = {index: lease.start + rng.randrange(-90, 900) * DAY for index in INDEXES}
     extra_decimals = rng.choice(["", "", "0000001"])
-    lease.figures = {
-        (index, month): (value + extra_decimals, published)
-        for (index, month), (value, published) in rng.sample(list(lease.figures.items()), len(lease.figures))
+    lease.publications = {
+        (index, month): [Publication(first.value + extra_decimals, first.published)]
+        for (index, month), [first] in rng.sample(list(lease.publications.items()), len(lease.publications))
         if month <= stop[index]}
-    lease.latest = latest_months(lease.figures)
+    lease.latest = latest_months(lease.publications)
     for key in lease.latest.items():
         # This makes it likelier that an estimate is expected a day too late.
-        value, published = lease.figures[key]
-        lease.figures[key] = (value, published + (rng.random() < 0.2) * DAY)
+        [first] = lease.publications[key]
+        lease.publications[key] = [Publication(first.value, first.published + (rng.random() < 0.2) * DAY)]
     lease.assumed = {index: random_rates(rng) for index in rng.sample(list(INDEXES), rng.choice([0, 1, 2, 2, 2, 2]))}
     return lease
 
@@ -69,14 +76,16 @@ def running_lease(rng):
 def revised_lease(rng):
     """A lease, which may be running, with later rows for many of its figures."""
     lease = rng.choice([random_lease, running_lease])(rng)
-    for (index, month), (value, first) in lease.figures.items():
+    for history in lease.publications.values():
+        value, first = history[0]
+
         # A revision on a review's date, or the day after it, is the likeliest to go wrong.
         days = {first + rng.randrange(1, rng.choice([30, 800])) * DAY for _ in range(rng.randrange(3))}
         days |= {day + rng.randrange(2) * DAY for day in lease.reviews if (day - first).days < 400 and rng.random() < 0.3}
         for day in sorted(day for day in days if day > first):
             extra_decimals = rng.choice(["", "", "0000001"])
             revised = rng.choice([value, f"{float(value) + rng.randrange(-9, 10) / 10:.1f}{extra_decimals}"])
-            lease.revisions.setdefault((index, month), {})[day] = revised
+            history.append(Publication(revised, day))
     return lease
 
 
@@ -87,10 +96,9 @@ def rebased_lease(rng):
     for day in sorted(days):
         factors = {index: Decimal(rng.choice(["0.5", "0.9499", "0.95", "1", "1.05", "1.0501", "2"])) for index in INDEXES}
         share = rng.choice([0.03, 0.5, 1])
-        for (index, month), (value, first) in lease.figures.items():
-            if first < day and rng.random() < share:
-                revisions = lease.revisions.setdefault((index, month), {})
-                revisions[day] = str(Decimal([value, *revisions.values()][-1]) * factors[index])
+        for (index, _), history in lease.publications.items():
+            if history[0].published < day and rng.random() < share:
+                history.append(Publication(str(Decimal(history[-1].value) * factors[index]), day))
     return lease
 
 
@@ -98,8 +106,8 @@ def random_rates(rng):
     return rng.choices(["0", "-2", "-0.5", "2.55", "3", "4.10", "9", "1.2345678"], k=rng.randrange(1, 5))
 
 
-def latest_months(figures):
-    return {index: max(month for each, month in figures if each == index) for index in INDEXES}
+def latest_months(publications):
+    return {index: max(month for each, month in publications if each == index) for index in INDEXES}
 
 
 def random_payment_days(rng, lease):
@@ -175,8 +183,8 @@ def add_clause(rng, lease, number, drawer):
     return [clause.opening, *names, *statements, "end"]
 
 
-def random_figures(rng, review_day):
-    figures = {}
+def random_publications(rng, review_day):
+    publications = {}
     for index in INDEXES:
         level = 1000
         for count in range(130):
@@ -186,14 +194,14 @@ def random_figures(rng, review_day):
             lateness = rng.choices([-20, -1, 0, 1], weights=[4, 4, 4, 1])[0]
             published = add_months(month, 2) + (review_day - 1 + lateness) * DAY
             if rng.random() < 0.999:
-                figures[index, month] = (f"{level / 10:.1f}", published)
-    return figures
+                publications[index, month] = [Publication(f"{level / 10:.1f}", published)]
+    return publications
 
 
 def figure_rows(lease):
-    """Each publication, as its index, month, value and date."""
-    later = [(*key, value, day) for key, revisions in lease.revisions.items() for day, value in revisions.items()]
-    return [key + first for key, first in lease.figures.items()] + later
+    return [
+        Row(index, month, one.value, one.published, is_revision=position > 0)
+        for (index, month), history in lease.publications.items() for position, one in enumerate(history)]
 
 
 def write_files(lease, rows):
@@ -201,5 +209,5 @@ def write_files(lease, rows):
         out.write(lease.text)
     with open("figures", "w") as out:
         out.write("index,month,value,published\n")
-        for index, month, value, published in rows:
-            out.write(f"{index},{month.year}-{month.month:02},{value},{published}\n")
+        for row in rows:
+            out.write(f"{row.index},{row.month.year}-{row.month.month:02},{row.value},{row.published}\n")

@@ -10,13 +10,14 @@ from collections import Counter
 from datetime import date
 from fractions import Fraction
 from functools import partial
-from itertools import groupby, zip_longest
+from itertools import groupby, pairwise, zip_longest
 from types import SimpleNamespace
 
 import working
 from formulas import Rejected
 from leases import (
     MONTHS_IN, figure_rows, random_lease, random_rates, rebased_lease, revised_lease, running_lease, write_files)
+from notes import ChangedFigure, Condition, Estimate, Figure, NamedValue
 from values import DAY, add_months, day_in, money_text, number_text, percent_text, rounded
 
 # How many times the model has met each case that it's meant to try.
@@ -27,7 +28,7 @@ class Review:
     """What a formula can ask about one review, and the notes that its working should begin with."""
 
     def __init__(self, lease, day, earlier):
-        self.lease, self.figures, self.clause = lease, lease.figures, lease.reviews[day]
+        self.lease, self.clause = lease, lease.reviews[day]
         self.earlier = list(earlier)
         self.forecast = any(review.forecast for review in earlier)
         self.review_number, self.review_date = Fraction(len(earlier) + 1), day
@@ -44,40 +45,41 @@ class Review:
         is_later = month > self.lease.latest[index]
         if is_later and index in self.lease.assumed:
             return self.estimate(index, month, text)
-        if (index, month) not in self.figures:
+        if (index, month) not in self.lease.publications:
             seen["--assume is suggested"] += is_later
             hint = ", or forecast with --assume" if is_later else ""
             raise Rejected(f"{needs}, which isn't among the figures; add it, or stop earlier with --until{hint}", text)
-        _, published = self.figures[index, month]
+        published = self.lease.publications[index, month][0].published
         if published > self.review_date:
             seen["a figure is a day late"] += published == self.review_date + DAY
             raise Rejected(f"{needs}, which wasn't published until {published}", text)
         seen["published on the day"] += published == self.review_date
-        value, published, replaced = self.as_revised(index, month)
-        seen["revised to the same value"] += value == replaced
-        seen["a long replaced value in a forecast"] += self.forecast and (replaced or 0) * 10**6 % 1 > 0
-        self.sources.append((index, published))
-        self.note_once("Figure", index, month, value, published, replaced)
-        return value
+        figure = self.as_revised(index, month)
+        seen["revised to the same value"] += figure.value == figure.replaced
+        seen["a long replaced value in a forecast"] += self.forecast and (figure.replaced or 0) * 10**6 % 1 > 0
+        self.sources.append((index, figure.published))
+        self.note_once(figure)
+        return figure.value
 
     def as_revised(self, index, month):
-        """Lets each revision replace the one before, until the review. Gives the value, its date and the last replaced."""
-        (value, published), replaced = self.figures[index, month], None
-        for day, revised in sorted(self.lease.revisions.get((index, month), {}).items()):
-            seen["a revision is a day late"] += day == self.review_date + DAY
-            if day <= self.review_date:
-                seen["revised on the day"] += day == self.review_date
-                seen["revised again"] += replaced is not None
-                value, published, replaced = revised, day, Fraction(value)
-        return Fraction(value), published, replaced
+        """Lets each revision replace the one before, until the review."""
+        first, *revisions = self.lease.publications[index, month]
+        figure = Figure(index, month, Fraction(first.value), first.published, replaced=None)
+        for value, published in revisions:
+            seen["a revision is a day late"] += published == self.review_date + DAY
+            if published <= self.review_date:
+                seen["revised on the day"] += published == self.review_date
+                seen["revised again"] += figure.replaced is not None
+                figure = Figure(index, month, Fraction(value), published, replaced=figure.value)
+        return figure
 
     def estimate(self, index, month, text):
         latest, rates = self.lease.latest[index], self.lease.assumed[index]
-        _, first_published = self.figures[index, latest]
-        base, published, _ = self.as_revised(index, latest)
+        first_published = self.lease.publications[index, latest][0].published
+        base = self.as_revised(index, latest)
 
         # Each month adds a twelfth of its year's change.
-        value, months = base, 0
+        value, months = base.value, 0
         while add_months(latest, months) < month:
             if months % 12 == 0:
                 years_change = value * Fraction(rates[0]) / 100
@@ -91,14 +93,14 @@ class Review:
             raise Rejected(f"needs {index} for {month:%Y-%m}, which isn't expected until {expected}", text)
         seen["expected on the day"] += expected == self.review_date
         seen["past the last rate"] += months > 12 * len(self.lease.assumed[index]) > 12
-        seen["an estimate from a revision"] += published > first_published
-        seen["revised after an estimate is expected"] += published > expected
+        seen["an estimate from a revision"] += base.published > first_published
+        seen["revised after an estimate is expected"] += base.published > expected
         self.forecast = True
-        self.sources.append((index, published))
-        self.note_once("Estimate", index, month, value, latest, base, expected)
+        self.sources.append((index, base.published))
+        self.note_once(Estimate(month, value, expected, base))
         return value
 
-    def note_once(self, *note):
+    def note_once(self, note):
         if note not in self.notes:
             self.notes.append(note)
 
@@ -106,7 +108,7 @@ class Review:
         # The model works a name out each time, but its steps are shown only the first time.
         earlier_notes = list(self.notes)
         value = name.formula.value(self)
-        note = ("Value", name, value)
+        note = NamedValue(name, value)
         seen["a name is used again"] += note in earlier_notes
         self.notes = earlier_notes if note in earlier_notes else self.notes + [note]
         return value
@@ -114,7 +116,7 @@ class Review:
     def condition(self, formula):
         holds = formula.value(self)
         seen[f"a condition is {holds}"] += 1
-        self.notes.append(("Condition", formula, holds))
+        self.notes.append(Condition(formula, holds))
         return holds
 
     def check_bases(self):
@@ -132,7 +134,7 @@ class Review:
         day, month, index, replaced, value = min(mixed)
         seen["bases are mixed"] += 1
         seen["mixed on the day"] += day == self.review_date
-        seen["mixed in a forecast"] += any(note[0] == "Estimate" for note in self.notes)
+        seen["mixed in a forecast"] += any(isinstance(note, Estimate) for note in self.notes)
         seen["mixed across several days"] += any(other[0] != day for other in mixed)
         seen["mixed across several months"] += any(other[0] == day and other[1] != month for other in mixed)
         raise Rejected(
@@ -141,20 +143,20 @@ class Review:
             "add the older figures on the new base, with that publication date", self.clause.opening)
 
     def figure_lines(self):
-        return {(note[1], note[2]): note[3] for note in self.notes if note[0] == "Figure"}
+        return {(note.index, note.month): note for note in self.notes if isinstance(note, Figure)}
 
     def find_changed_figures(self):
         """Looks back through every review for each figure's line. Gives both values and the earlier date."""
-        for key, value in self.figure_lines().items():
-            uses = [(review.figure_lines()[key], review.review_date)
-                    for review in self.earlier if key in review.figure_lines()]
-            if uses and uses[-1][0] != value:
-                seen["changed since a review before the last"] += uses[-1][1] < self.previous_date
+        for key, figure in self.figure_lines().items():
+            uses = [review for review in self.earlier if key in review.figure_lines()]
+            values = [review.figure_lines()[key].value for review in uses]
+            if uses and values[-1] != figure.value:
+                seen["changed since a review before the last"] += uses[-1].review_date < self.previous_date
                 seen["changed after several uses"] += len(uses) > 1
-                seen["a long changed value in a forecast"] += self.forecast and uses[-1][0] * 10**6 % 1 > 0
-                yield *key, value, *uses[-1]
+                seen["a long changed value in a forecast"] += self.forecast and values[-1] * 10**6 % 1 > 0
+                yield ChangedFigure(figure, values[-1], uses[-1].review_date)
             elif uses:
-                seen["changed only before its last use"] += uses[0][0] != value
+                seen["changed only before its last use"] += values[0] != figure.value
 
     def hold(self):
         clause = self.clause
@@ -201,7 +203,7 @@ class Review:
         seen["both kinds of warning"] += bool(self.changed_figures and self.warnings)
 
         seen[clause.basis] += 1
-        seen["a forecast with no estimate"] += self.forecast and all(note[0] != "Estimate" for note in self.notes)
+        seen["a forecast with no estimate"] += self.forecast and not any(isinstance(note, Estimate) for note in self.notes)
         seen["a warning in a forecast"] += self.forecast and bool(self.warnings)
         seen["excess used"] += self.applied > self.floored
         seen["excess passed over"] += self.brought > 0 and not clause.excess
@@ -209,14 +211,12 @@ class Review:
 
 
 def rebasings(lease):
-    for (index, month), revisions in lease.revisions.items():
-        replaced = Fraction(lease.figures[index, month][0])
-        for day in sorted(revisions):
-            value = Fraction(revisions[day])
+    for (index, month), history in lease.publications.items():
+        for before, after in pairwise(history):
+            replaced, value = Fraction(before.value), Fraction(after.value)
             seen["revised by exactly 5%"] += abs(value / replaced - 1) == Fraction("0.05")
             if abs(value / replaced - 1) > Fraction("0.05"):
-                yield day, month, index, replaced, value
-            replaced = value
+                yield after.published, month, index, replaced, value
 
 
 def model(lease):
@@ -342,7 +342,7 @@ def check_revised(lease):
     assert output(rows) == output(rng.sample(rows, len(rows)))
 
     lease.until = rng.choice(list(lease.reviews))
-    assert output(rows) == output([row for row in rows if row[3] <= lease.until or lease.figures[row[:2]] == row[2:]])
+    assert output(rows) == output([row for row in rows if row.published <= lease.until or not row.is_revision])
 
 
 def use_own_folder():

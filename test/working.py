@@ -5,6 +5,7 @@ Each line is a list of its cells, since how far apart they're set isn't the mode
 from fractions import Fraction
 from functools import partial
 
+from notes import Condition, Estimate, Figure, NamedValue
 from values import money_text, number_text, percent_text
 
 NUMBER_TEXT_OF = {"percentage": percent_text, "money": money_text, "number": number_text}
@@ -55,17 +56,16 @@ def table(heading, payments):
 def note_line(note, forecast):
     number = partial(number_text, forecast=forecast)
     match note:
-        case "Figure", index, month, value, published, replaced:
-            detail = f"{index} for {month:%Y-%m} = {number(value)}, published {published}"
-            if replaced is not None:
-                detail += f", revised from {number(replaced)}"
-        case "Estimate", index, month, value, latest, base, expected:
-            detail = f"{index} for {month:%Y-%m} = {number(value)}, from {number(base)} for {latest:%Y-%m}, expected {expected}"
-        case "Value", name, value:
-            detail = f"{name.name} = {equation(name.formula, name.kind, value, forecast)}"
-        case "Condition", formula, holds:
-            detail = f"{formula.text}: {'yes' if holds else 'no'}"
-    return [note[0], detail]
+        case Figure(index, month, value, published, replaced):
+            revision = "" if replaced is None else f", revised from {number(replaced)}"
+            return ["Figure", f"{index} for {month:%Y-%m} = {number(value)}, published {published}{revision}"]
+        case Estimate(month, value, expected, base):
+            return ["Estimate", f"{base.index} for {month:%Y-%m} = {number(value)}, "
+                                f"from {number(base.value)} for {base.month:%Y-%m}, expected {expected}"]
+        case NamedValue(name, value):
+            return ["Value", f"{name.name} = {equation(name.formula, name.kind, value, forecast)}"]
+        case Condition(formula, holds):
+            return ["Condition", f"{formula.text}: {'yes' if holds else 'no'}"]
 
 
 def steps(review, unit):
@@ -110,8 +110,9 @@ def steps(review, unit):
 
 def figure_warnings(review):
     number = partial(number_text, forecast=review.forecast)
-    for index, month, value, used, day in review.changed_figures:
-        yield f"{index} for {month:%Y-%m} is now {number(value)}, but the review on {day} used {number(used)}"
+    for figure, used, used_on in review.changed_figures:
+        yield (f"{figure.index} for {figure.month:%Y-%m} is now {number(figure.value)}, "
+               f"but the review on {used_on} used {number(used)}")
 
 
 def csv_warnings(reviews):
