@@ -212,7 +212,7 @@ Only tested:
   as firm or forecast, and each error's words and place.
 - That a run finishes, and doesn't crash.
 
-test/model.py compares the CSV, every warning and line of the working, and each rejection with a
+test/compare.py compares the CSV, every warning and line of the working, and each rejection with a
 separate day-by-day model on 1,600 random leases. They have up to four clauses, random formulas and
 every way of giving payment days. It does the same for 600 more whose figures stop early, most with
 `--assume`, and checks that their firm part is the same at other rates, and with no assumption. For 400
