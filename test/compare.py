@@ -13,10 +13,10 @@ from functools import partial
 from itertools import zip_longest
 from types import SimpleNamespace
 
+import cases
+import model
 import working
-from formulas import Rejected
 from leases import figure_rows, random_lease, random_rates, rebased_lease, revised_lease, running_lease, write_files
-from model import model, seen
 from values import DAY
 
 
@@ -28,26 +28,16 @@ def run(lease, *options):
     return subprocess.run(command, capture_output=True, encoding="utf-8")
 
 
-def check_rejection(lease, result, reason, place):
+def check_rejection(lease, result, rejection):
+    reason = f"the review on {rejection.review.review_date} {rejection.reason}"
     assert (result.returncode, result.stdout) == (1, ""), (result, reason)
     line, column, message = re.fullmatch(r"rent-review: lease:(\d+):(\d+): (.*)\n", result.stderr).groups()
     assert message == reason, (message, reason)
     pointed_at = lease.text.split("\n")[int(line) - 1][int(column) - 1:]
-    assert pointed_at.startswith(place.lstrip("(")), (pointed_at, place)
+    assert pointed_at.startswith(rejection.place.lstrip("(")), (pointed_at, rejection.place)
 
 
-def check(lease):
-    write_files(lease, figure_rows(lease))
-    as_csv, as_text = run(lease, "--csv"), run(lease)
-    try:
-        reviews, payments = model(lease)
-    except Rejected as rejected:
-        seen["rejected"] += 1
-        check_rejection(lease, as_csv, *rejected.args)
-        check_rejection(lease, as_text, *rejected.args)
-        return
-
-    seen["accepted"] += 1
+def check_csv(lease, as_csv, reviews, payments):
     assert (as_csv.returncode, as_csv.stderr) == (0, working.csv_warnings(reviews)), as_csv
     cells = [line.split(",") for line in as_csv.stdout.splitlines()[1:]]
     rows = [row[:3] + [Fraction(cell) for cell in row[3:7]] + row[7:] for row in cells]
@@ -56,13 +46,31 @@ def check(lease):
         expected = [row + ["forecast" if p.forecast else "firm"] for row, p in zip(expected, payments)]
     assert rows == expected, (rows, expected)
 
+
+def check_report(lease, as_text, reviews, payments):
     assert (as_text.returncode, as_text.stderr) == (0, ""), as_text
     lines = [re.split("  +", line.strip()) for line in as_text.stdout.splitlines()]
     for line, expected_line in zip_longest(lines, working.report(lease, reviews, payments)):
         assert line == expected_line, (line, expected_line)
 
+
+def check(lease):
+    """Returns the cases that this lease met."""
+    write_files(lease, figure_rows(lease))
+    as_csv, as_text = run(lease, "--csv"), run(lease)
+    outcome = model.outcome_of(lease)
+    met = cases.count(lease, outcome)
+    if outcome.rejection:
+        check_rejection(lease, as_csv, outcome.rejection)
+        check_rejection(lease, as_text, outcome.rejection)
+        return met
+
+    check_csv(lease, as_csv, outcome.reviews, outcome.payments)
+    check_report(lease, as_text, outcome.reviews, outcome.payments)
     if ", forecast\n" in as_text.stdout:
         check_firm_part(lease, as_text.stdout)
+        met["firm reviews before a forecast"] += len(firm_part(as_text.stdout)) > 1
+    return met
 
 
 def firm_part(report):
@@ -72,7 +80,6 @@ def firm_part(report):
 
 def check_firm_part(lease, report):
     """Asks only the program. What's firm is all that it can show with no assumption, whatever the rates."""
-    seen["firm reviews before a forecast"] += len(firm_part(report)) > 1
     first = date.fromisoformat(re.search(r" on (\S{10}).*, forecast\n", report)[1])
 
     def rerun(**changes):
@@ -91,7 +98,7 @@ def check_firm_part(lease, report):
 
 def check_revised(lease):
     """Also asks only the program. The rows' order never matters, and no revision alters an earlier review."""
-    check(lease)
+    met = check(lease)
 
     def output(rows):
         write_files(lease, rows)
@@ -103,6 +110,7 @@ def check_revised(lease):
 
     lease.until = rng.choice(list(lease.reviews))
     assert output(rows) == output([row for row in rows if row.published <= lease.until or not row.is_revision])
+    return met
 
 
 def use_own_folder():
@@ -110,14 +118,11 @@ def use_own_folder():
 
 
 def check_seed(draw, check, seed):
-    """Returns the cases that this lease met."""
-    seen.clear()
     lease = draw(random.Random(seed))
     try:
-        check(lease)
+        return check(lease)
     except Exception as error:
         raise AssertionError(f"seed {seed}, until {lease.until}, assuming {lease.assumed}:\n{lease.text}") from error
-    return seen
 
 
 def check_many(draw, check, seeds, wanted):
@@ -130,8 +135,8 @@ def check_many(draw, check, seeds, wanted):
     assert not too_rare, f"{draw.__name__} met these cases too seldom: {too_rare}"
 
 
-def at_least(count, cases):
-    return dict.fromkeys(cases, count)
+def at_least(count, names):
+    return dict.fromkeys(names, count)
 
 
 check_many(random_lease, check, range(1600), {"accepted": 1000} | at_least(20, [

@@ -10,5 +10,6 @@ Estimate = namedtuple("Estimate", "month value expected base")
 NamedValue = namedtuple("NamedValue", "name value")
 Condition = namedtuple("Condition", "formula holds")
 
-# A Figure that had the value `used` at the last review to list it.
-ChangedFigure = namedtuple("ChangedFigure", "figure used used_on")
+# The value that a figure had at the review on `day`.
+Use = namedtuple("Use", "day value")
+ChangedFigure = namedtuple("ChangedFigure", "figure last_use")

@@ -102,7 +102,7 @@ def steps(review, unit):
         applied = f"{percent(review.floored)} + {percent(used)} = {applied}"
     yield ["Applied", f"{applied}, so {before} x {percent(factor)} = {money(review.rent * factor)}"]
     yield ["New rent", f"{money(review.new_rent)} per {unit}, rounded to %s %s" % clause.rounding]
-    for where, gap in review.warnings.items():
+    for where, gap in review.rounding_warnings().items():
         yield ["Warning", f"rounding takes the rent {money(gap)} {where}"]
     for warning in figure_warnings(review):
         yield ["Warning", warning]
@@ -110,9 +110,9 @@ def steps(review, unit):
 
 def figure_warnings(review):
     number = partial(number_text, forecast=review.forecast)
-    for figure, used, used_on in review.changed_figures:
+    for figure, last_use in review.changed_figures():
         yield (f"{figure.index} for {figure.month:%Y-%m} is now {number(figure.value)}, "
-               f"but the review on {used_on} used {number(used)}")
+               f"but the review on {last_use.day} used {number(last_use.value)}")
 
 
 def csv_warnings(reviews):
