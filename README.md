@@ -1,9 +1,27 @@
 # rent-review
 
-Turns a lease's rent review clauses and your price index figures into a payment schedule, with the
-working behind each new rent. A clause looks like this, and [LANGUAGE.md](LANGUAGE.md) has the rest.
+rent-review is a command for lease administrators. You write a lease's rent review clauses in a small
+language, and supply the figures of a price index such as RPI. It prints every payment that's due, and
+the working behind each new rent.
 
-    review "Clause 5.2" every year from 2022-05-01
+A *review* is a date when the rent is recalculated, usually by the change in an index. A clause may set
+a *floor*, which is the lowest percentage change that a review can make, and a *cap*, which is the
+highest. The part of a rise that's above the cap is the *excess*. A clause can *carry* it forward as a
+balance, which later reviews add to their own change when they have room under their caps.
+
+## An example
+
+This lease, examples/office.lease, follows RPI each May, using the figures for March.
+[LANGUAGE.md](LANGUAGE.md) explains how to write your own, and
+[examples/shop.lease](examples/shop.lease) shows more of the language.
+
+    lease "First floor, 12 Mill Lane"
+    term 2021-05-01 to 2024-04-30
+    rent 10,000 per year
+    payable yearly in advance
+    round payments to 0.01 half up
+
+    review every year from 2022-05-01
       change growth(from RPI[previous_month - 2 months] to RPI[review_month - 2 months])
       floor 1%
       cap 5%
@@ -11,22 +29,70 @@ working behind each new rent. A clause looks like this, and [LANGUAGE.md](LANGUA
       round rent to 1 half up
     end
 
-## Running it
+The figures, in examples/figures.csv, are made up. Each has the month that it measures, and the day
+that it was published.
+
+    index,month,value,published
+    RPI,2021-03,300.0,2021-04-21
+    RPI,2022-03,321.0,2022-04-13
+    RPI,2022-04,324.5,2022-05-18
+    RPI,2023-03,330.0,2023-04-19
+    RPI,2024-03,329.1,2024-04-17
+
+Build the program and run it, from the top of this project:
 
     stet build -o tmp/rent-review
-    tmp/rent-review examples/shop.lease examples/figures.csv
-    tmp/rent-review examples/shop.lease examples/figures.csv --until 2022-12-31 --csv
+    tmp/rent-review examples/office.lease examples/figures.csv
 
-The first run prints [examples/shop.txt](examples/shop.txt). The example's figures are made up.
+It prints this schedule:
 
-- The figures are a CSV file with the columns `index`, `month`, `value` and `published`, as in
-  `RPI,2022-03,321.0,2022-04-13`. Leave the file out if the lease uses no index.
+    First floor, 12 Mill Lane
+    Term: 2021-05-01 to 2024-04-30
+    Starting rent: 10,000.00 per year, payable yearly in advance
+
+    Review 1 on 2022-05-01
+      Figure    RPI for 2021-03 = 300, published 2021-04-21
+      Figure    RPI for 2022-03 = 321, published 2022-04-13
+      Change    growth(from RPI[previous_month - 2 months] to RPI[review_month - 2 months]) = 7%
+      Floor     1%, not needed
+      Cap       5%, exceeded by 2%
+      Excess    0% brought forward, 2% added, 2% carried forward
+      Applied   5%, so 10,000.00 x 105% = 10,500.00
+      New rent  10,500.00 per year, rounded to 1 half up
+
+    Review 2 on 2023-05-01
+      Figure    RPI for 2022-03 = 321, published 2022-04-13
+      Figure    RPI for 2023-03 = 330, published 2023-04-19
+      Change    growth(from RPI[previous_month - 2 months] to RPI[review_month - 2 months]) = 2.803738…%
+      Floor     1%, not needed
+      Cap       5%, with 2.196261…% of room under it
+      Excess    2% brought forward, 2% used, 0% carried forward
+      Applied   2.803738…% + 2% = 4.803738…%, so 10,500.00 x 104.803738…% = 11,004.392523…
+      New rent  11,004.00 per year, rounded to 1 half up
+
+    Payments, each rounded to 0.01 half up
+      Due         From        To               Rent     Amount  Part period
+      2021-05-01  2021-05-01  2022-04-30  10,000.00  10,000.00
+      2022-05-01  2022-05-01  2023-04-30  10,500.00  10,500.00
+      2023-05-01  2023-05-01  2024-04-30  11,004.00  11,004.00
+      Total                                          31,504.00
+
+Prices rose by 7% in the first year, so the cap held the rise to 5%, and 2 percentage points were
+carried forward. The second review had room under its cap, so it added them to that year's rise.
+
+## Running it
+
+Name the lease first, and then the figures.
+
+- The figures are a CSV file with the columns `index`, `month`, `value` and `published`. Leave the file
+  out if the lease uses no index.
 - `--until DATE` leaves out the reviews and payments that begin after that day. Use it for a
   running lease, whose later figures don't exist yet.
 - `--assume RPI=3%` forecasts those later reviews instead, as described below.
 - `--csv` prints just the payments, for a spreadsheet.
 
-A rejected lease prints no schedule, only the reason:
+A lease is rejected if it has a mistake, or if a review needs a figure that was published after its
+date, even though that figure is in the file. The program then prints the reason, and no schedule:
 
     rent-review: late.lease:10:60: the review on 2022-05-01 needs RPI for 2022-04, which wasn't published until 2022-05-18
 
@@ -102,7 +168,8 @@ but its exact value is used.
 ### How long they take
 
 Exact figures grow with each year and each decimal of a rate. A carried balance that follows two
-indices grows much faster, since each review adds a fraction with a new denominator. On one machine:
+indices grows much faster, since each review adds a fraction with a new denominator. These times
+were measured on one machine.
 
 | Forecast | Years | Time |
 |-|-:|-:|
@@ -119,9 +186,23 @@ and the balance stays short.
 
 ## What it can't catch
 
-- **A carrying `change` that measures from a fixed base** can't be told from a right one, so it's
-  accepted, and can charge one price rise more than once. Measure a `change` from `previous_month`,
-  or use `new rent`. Likewise, `keep excess` is taken at its word, even on a rent that has caught up.
+The program does what a clause says, even where that charges for one price rise more than once. In each
+example here, the rent starts at 10,000, and the index is given for the start and then for each review.
+
+- **A `change` from a fixed base overcharges,** whether or not it carries excess, since each review
+  applies the whole rise again. With no cap, an index of 100, 110, 110, 110 gives 13,310 after three
+  reviews, and not 11,000. Measure a `change` from `previous_month`, or use `new rent`.
+- **A catch-up that's written with `change` escapes the check on excess.** A catch-up is a review that
+  brings a capped rent back into line with the index. Written with `new rent`, it's rejected until it
+  says what becomes of any carried excess. Written as
+  `change growth(from rent to start_rent * RPI[review_month - 2 months] / RPI[2021-03])`, it isn't, so
+  you must remember `clear excess`. Say that the index is 100, 110, 110, 110, and that the catch-up comes
+  between two reviews that carry under a 4% cap. The rents are then 10,400, 11,000 and 11,440. With
+  `clear excess`, the last stays at 11,000.
+- **`keep excess` is taken at its word,** even on a rent that has caught up.
+- **A floor on a `change` from the previous review charges a rise again after a fall.** The floor keeps
+  the rent from falling, and the next review measures from the lower figure. With `floor 0%`, an index
+  of 100, 110, 100, 110 gives 12,100, though prices have risen by only 10%.
 - **A revision between two reviews** is warned of, but isn't made up for. There's no warning if no
   later review has a `Figure` line for that month.
 - **Some rebasings go unnoticed,** and can give a wrong rent with no rejection. One is seen only if a
@@ -144,7 +225,7 @@ and the balance stays short.
 The proofs begin with the lease, the figures and the assumptions as they were read, and end with the
 schedule before it's written out. They hold for every run that finishes, with or without `--until`.
 
-Proved:
+These rules are proved:
 - **Dates.** Each date of each clause has one review, in date order and within the term.
 - **Clauses.** Each review follows its own clause, starting from the rent, the excess and the date
   that the last one left. Its change, floor and cap are the values of that clause's formulas, as
@@ -198,19 +279,25 @@ Proved:
 The rules on limits and excess are about percentages, and not about the rent that results. Rounding
 can still take a rent past a limit, and the working then has a `Warning` line.
 
-Only tested:
-- Reading the command line, assumptions, leases and figures, and passing them to the proved code.
+The rest is only tested:
+- The command line, assumptions, leases and figures are read correctly, and passed to the proved code.
   That includes operator precedence, the kinds of value, the dates in a series of reviews, and which
   payment days a lease's words give.
-- Picking the figures out of a review's working, for the warnings and the check on rebasing, and which
-  of several rebasings is named.
-- That fractions are in lowest terms. Comparing a figure with its last use relies on that, so that
-  105.0 is the same as 105.
-- Finding a date's month and moving a month, which the proofs leave to Stet's library.
-- That a review after `--until` can't get the lease rejected.
-- All that's printed: the working and its warnings, the payments' tables, totals and CSV, what's marked
-  as firm or forecast, and each error's words and place.
-- That a run finishes, and doesn't crash.
+- The right figures are picked out of a review's working, for the warnings and the check on rebasing,
+  and the right one of several rebasings is named.
+- Fractions are in lowest terms. Comparing a figure with its last use relies on that, so that 105.0 is
+  the same as 105.
+- A date's month is found, and a month is moved, correctly. The proofs leave that to Stet's library.
+- A review after `--until` can't get the lease rejected.
+- All that's printed is right. That covers the working and its warnings, the payments' tables, totals
+  and CSV, what's marked as firm or forecast, and each error's words and place.
+- A run finishes, and doesn't crash.
+
+Three things are checked as the program runs, and it stops if one is ever false. A fraction keeps its
+value when it's put in lowest terms, a formula's values are of the kinds that the parser found, and no
+named value depends on itself.
+
+`stet prove --thorough` runs the proofs, and `stet test --thorough --scripts` runs the tests.
 
 test/compare.py compares the CSV, every warning and line of the working, and each rejection with a
 separate day-by-day model on 1,600 random leases. They have up to four clauses, random formulas and
@@ -220,7 +307,3 @@ more with revisions, and 800 with rebasings, it also checks that shuffling the r
 that no revision alters an earlier review.
 test/long_lease.py runs a 999-year lease and forecasts it, which each take about a second.
 test/slow_forecasts.py puts time limits on ten leases whose fractions grow very long.
-
-Checked as the program runs, which stops if one is ever false: that a fraction keeps its value when
-it's put in lowest terms, that a formula's values are of the kinds that the parser found, and that no
-named value depends on itself.

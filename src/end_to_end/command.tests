@@ -2,12 +2,12 @@
 import server/scenarios { CommandResult, run_command, start_command, write_file }
 import /src/main { rejection, run_lease, with_files }
 import ./samples {
-  no_figures, opening_lines, rpi_clause, no_figures, opening_lines, shop_figures, shop_lease,
+  no_figures, opening_lines, rpi_clause, no_figures, opening_lines, example_figures, shop_lease,
   shop_schedule,
 }
 
 test "the example's schedule" with scenarios {
-  with_files(shop_lease, shop_figures, () => {
+  with_files(shop_lease, example_figures, () => {
     expect run_command("a.lease f.csv") == CommandResult { stdout: shop_schedule }
 
     write_file("windows.lease", "\u{feff}{shop_lease.replace("\n", "\r\n")}")
@@ -16,8 +16,8 @@ test "the example's schedule" with scenarios {
 }
 
 test "--until stops before the reviews whose figures don't exist yet" with scenarios {
-  with_files(shop_lease, shop_figures, () => {
-    write_file("early.csv", shop_figures.cut_text("RPI,2023").0)
+  with_files(shop_lease, example_figures, () => {
+    write_file("early.csv", example_figures.cut_text("RPI,2023").0)
     expect run_command("a.lease early.csv --until 2023-05-01").stderr
       .contains("needs RPI for 2023-03")
 
@@ -45,7 +45,7 @@ test "--csv prints just the payments" with scenarios {
 
     """
 
-  with_files(shop_lease, shop_figures, () => {
+  with_files(shop_lease, example_figures, () => {
     expect run_command("a.lease --csv --until 2021-07-01") == CommandResult { stdout }
   })
 }
@@ -109,7 +109,7 @@ test "payments and reviews keep to the month's end" with scenarios {
 }
 
 test "a late figure is named with both dates, and nothing is printed" with scenarios {
-  with_files(shop_lease, shop_figures, () => {
+  with_files(shop_lease, example_figures, () => {
     write_file("late.lease", shop_lease.replace("review_month - lag", "review_month - 1 month"))
     expect run_command("late.lease f.csv") == rejection(
       "late.lease:10:60: the review on 2022-05-01 needs RPI for 2022-04, which wasn't published until 2022-05-18"
@@ -118,12 +118,12 @@ test "a late figure is named with both dates, and nothing is printed" with scena
 }
 
 test "a mistake is reported with its file and line" with scenarios {
-  with_files(shop_lease, shop_figures, () => {
+  with_files(shop_lease, example_figures, () => {
     write_file("bad.lease", shop_lease.replace("cap 5%", "cap 5"))
     expect run_command("bad.lease f.csv")
       == rejection("bad.lease:13:7: 'cap' needs a percentage, but this is a number")
 
-    write_file("bad.csv", shop_figures.replace("321.0", ""))
+    write_file("bad.csv", example_figures.replace("321.0", ""))
     expect run_command("a.lease bad.csv") == rejection(
       "bad.csv:3: in the value column, expected a number above zero such as 290.6, but found ''"
     )
@@ -150,7 +150,7 @@ test "a clause that keeps squaring the rent is rejected" with scenarios {
 }
 
 test "a wrong command line or an unreadable file" with scenarios {
-  with_files(shop_lease, shop_figures, () => {
+  with_files(shop_lease, example_figures, () => {
     expect run_command("a.lease x")
       == CommandResult { exit_code: 2, stderr: "rent-review: \"x\": no such file or folder\n" }
     expect run_command("").exit_code == 2
@@ -159,7 +159,7 @@ test "a wrong command line or an unreadable file" with scenarios {
 }
 
 test "a reader that goes away ends the tool with 141" with scenarios {
-  with_files(shop_lease, shop_figures, () => {
+  with_files(shop_lease, example_figures, () => {
     process = start_command("a.lease f.csv")
     process.close_output()
     expect process.wait_for_exit(1m) == 141

@@ -1,7 +1,7 @@
 // Forecasts with `--assume`.
 import server/scenarios { CommandResult, run_command }
 import /src/main { rejection, run_lease, with_files }
-import ./samples { opening_lines, running_lease, shop_figures, shop_lease }
+import ./samples { opening_lines, running_lease, example_figures, shop_lease }
 
 const to_march_2024 = """
   index,month,value,published
@@ -217,7 +217,7 @@ test "assumptions are listed even if no review reaches an estimate" with scenari
 }
 
 test "--assume needs a figures file, and adds the status even if all is firm" with scenarios {
-  with_files(shop_lease, shop_figures, () => {
+  with_files(shop_lease, example_figures, () => {
     expect run_command("a.lease --assume RPI=3%").exit_code == 2
     expect run_command("a.lease f.csv --assume RPI=3% --csv --until 2021-05-01").stdout
       == "due,from,to,days,days_in_period,rent,amount,status\n2021-05-01,2021-05-01,2021-06-23,54,91,48000.00,7120.88,firm\n"

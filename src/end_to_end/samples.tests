@@ -1,7 +1,7 @@
 // Leases and figures that this folder's tests share.
 
 pub const shop_lease: Str = embed "../../examples/shop.lease"
-pub const shop_figures: Str = embed "../../examples/figures.csv"
+pub const example_figures: Str = embed "../../examples/figures.csv"
 pub const shop_schedule: Str = embed "../../examples/shop.txt"
 
 pub const no_figures = "index,month,value,published\n"
